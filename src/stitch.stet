@@ -1,0 +1,73 @@
+// Stitches, and the rows that are made of them.
+//
+// A knitter says "stitch" both for what she does and for what's on her needle. Here a *stitch* is
+// what she does, and a *loop* is what's on the needle. Every list runs from left to right, as the
+// scarf is seen from the front.
+import ./yarn { Dye }
+
+// What a loop looks like, once it has been made. `left` and `right` are the strands of a cable.
+pub type Look = knit | purl | gap | left | right | joined | bobble
+
+pub data Loop { look: Look, dye: Dye }
+
+pub type LoopCount = Int where 1 <= it <= 3
+
+// A stitch takes loops from the row below, and leaves new ones.
+pub table Kind | takes: LoopCount | leaves: LoopCount {
+  knit         | 1                | 1
+  purl         | 1                | 1
+  bobble       | 1                | 1
+  make_two     | 1                | 2
+  make_three   | 1                | 3
+  join_two     | 2                | 1
+  join_three   | 3                | 1
+  gap_left     | 2                | 2
+  gap_right    | 2                | 2
+  cross_left   | 2                | 2
+  cross_right  | 2                | 2
+  cross_pair   | 2                | 2
+}
+
+// Returns the loops that this kind of stitch leaves.
+pub fn Kind.looks(self) -> List<Look> {
+  claim result.size == @leaves
+
+  match self {
+    :knit => [:knit]
+    :purl => [:purl]
+    :bobble => [:bobble]
+    :make_two | :cross_pair => [:left, :right]
+    :make_three => [:left, :gap, :right]
+    :join_two | :join_three => [:joined]
+    :gap_left => [:gap, :joined]
+    :gap_right => [:joined, :gap]
+    :cross_left => [:left, :purl]
+    :cross_right => [:purl, :right]
+  }
+}
+
+pub data Stitch { kind: Kind, dye: Dye }
+
+// How many loops of the row below these stitches use.
+pub spec fn taken_by(stitches: [Stitch]) -> Int { stitches.sum(stitch => stitch.kind.takes) }
+
+// How many loops these stitches put on the needle.
+pub spec fn left_by(stitches: [Stitch]) -> Int { stitches.sum(stitch => stitch.kind.leaves) }
+
+// Returns what's on the needle after these stitches.
+pub fn loops_of(stitches: [Stitch]) -> List<Loop> {
+  claim result.size == left_by(stitches)
+
+  var loops = List<Loop>()
+  for stitch in stitches {
+    for look in stitch.kind.looks() { loops.push(Loop { look, dye: stitch.dye }) }
+  }
+
+  loops
+}
+
+test "each stitch leaves its loops in its own color" {
+  loops = loops_of([Stitch { kind: :make_two, dye: :red }, Stitch { kind: :join_three, dye: :sky }])
+  expect loops.map(each => (each.look, each.dye))
+    == [(:left, :red), (:right, :red), (:joined, :sky)]
+}

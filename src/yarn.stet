@@ -1,0 +1,18 @@
+// The colors that wool comes in.
+
+// Each knitter holds one yarn of each shade, so that her two colors always stand apart.
+pub type Shade = deep | pale
+
+pub table Dye | shade: Shade | plant: Str {
+  red         | :deep        | "madder"
+  brown       | :deep        | "walnut"
+  green       | :deep        | "nettle"
+  teal        | :deep        | "juniper"
+  blue        | :deep        | "woad"
+  purple      | :deep        | "heather"
+  cream       | :pale        | "daisies"
+  gold        | :pale        | "gorse"
+  pink        | :pale        | "foxglove"
+  sky         | :pale        | "harebells"
+  mint        | :pale        | "yarrow"
+}
