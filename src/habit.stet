@@ -1,0 +1,177 @@
+// A knitter's habits, and how they choose each stitch of a row.
+import ./scarf { max_width }
+import ./stitch { Kind, Look, Loop }
+import ./yarn { Dye, Shade }
+
+// What a habit looks for in one place of the row below.
+pub type Cue = anything | look(Look) | shade(Shade) | dye(Dye)
+
+// Where in the row below a habit applies.
+pub type Place =
+  | anywhere
+  | edges
+  | left_edge
+  | right_edge
+  | middle
+  | every_2nd
+  | every_4th
+  | every_8th
+
+// On which rows of a knitter's turn a habit applies.
+pub type Rhythm = always | first_row | last_row | odd_rows | even_rows | every_4th | every_8th
+
+// How wide the row below has to be.
+pub type Span = any_width | narrow | wide
+
+pub const narrow_below = 28
+pub const wide_above = 34
+
+pub data Move { kind: Kind = :knit, shade: Shade = :deep }
+
+// `above` is for the next loop to be worked, `after` for the one on its left, and `before` for the
+// one on its right.
+pub data Habit {
+  above: Cue = :anything,
+  after: Cue = :anything,
+  before: Cue = :anything,
+  place: Place = :anywhere,
+  rhythm: Rhythm = :always,
+  span: Span = :any_width,
+  move: Move = Move {},
+}
+
+// Which row of her turn a knitter is on, counting from 1.
+pub data Beat { row: Int, is_last: Bool = false }
+
+// Past the edge there's no loop, which only `anything` accepts.
+fn Cue.sees(self, below: [Loop], at: Int) -> Bool {
+  found = below.get(at) else return self is :anything
+  match self {
+    :anything => true
+    :look(look) => found.look == look
+    :shade(shade) => found.dye.shade == shade
+    :dye(dye) => found.dye == dye
+  }
+}
+
+// Repeats are counted from the middle, so that a pattern stays centered as the scarf widens.
+fn Place.includes(self, at: Size, takes: Size, width: Size) -> Bool {
+  from_middle = at - width / 2
+  match self {
+    :anywhere => true
+    :edges => at == 0 or at + takes == width
+    :left_edge => at == 0
+    :right_edge => at + takes == width
+    :middle => from_middle == 0
+    :every_2nd => from_middle % 2 == 0
+    :every_4th => from_middle % 4 == 0
+    :every_8th => from_middle % 8 == 0
+  }
+}
+
+fn Rhythm.includes(self, beat: Beat) -> Bool {
+  match self {
+    :always => true
+    :first_row => beat.row == 1
+    :last_row => beat.is_last
+    :odd_rows => beat.row % 2 == 1
+    :even_rows => beat.row % 2 == 0
+    :every_4th => beat.row % 4 == 0
+    :every_8th => beat.row % 8 == 0
+  }
+}
+
+fn Span.includes(self, width: Size) -> Bool {
+  match self {
+    :any_width => true
+    :narrow => width < narrow_below
+    :wide => width > wide_above
+  }
+}
+
+// Returns whether the habit matches when `at` loops of the row below have been worked into `made`
+// new ones. A stitch that needs more loops than are left doesn't match, and nor does one that
+// leaves no room on the needle for the rest of the row.
+fn Habit.matches(self, below: [Loop], beat: Beat, at: Size, made: Size) -> Bool {
+  kind = @move.kind
+  rest = below.size - at - kind.takes
+  rest >= 0
+    and made + kind.leaves + rest <= max_width
+    and @above.sees(below, at)
+    and @after.sees(below, at - 1)
+    and @before.sees(below, at + 1)
+    and @place.includes(at, kind.takes, below.size)
+    and @rhythm.includes(beat)
+    and @span.includes(below.size)
+}
+
+// `move` is that of the first habit that matches, or a plain knit stitch if none does.
+spec fn is_first_match(
+  move: Move,
+  habits: [Habit],
+  below: [Loop],
+  beat: Beat,
+  at: Int,
+  made: Int,
+) -> Bool {
+  if not (0 <= at <= max_width and 0 <= made <= max_width and below.size <= max_width) {
+    return false
+  }
+
+  if every habit in habits { not habit.matches(below, beat, at, made) } {
+    return move.kind is :knit and move.shade is :deep
+  }
+
+  any first in 0..habits.size {
+    habits[first].move == move
+      and habits[first].matches(below, beat, at, made)
+      and every earlier in 0..first { not habits[earlier].matches(below, beat, at, made) }
+  }
+}
+
+fn choose(habits: [Habit], below: [Loop], beat: Beat, at: Size, made: Size) -> Move {
+  proved require at < below.size <= max_width and made + below.size - at <= max_width
+  claim is_first_match(result, habits, below, beat, at, made)
+  claim at + result.kind.takes <= below.size
+  claim made + result.kind.leaves + below.size - at - result.kind.takes <= max_width
+
+  for habit in habits {
+    if habit.matches(below, beat, at, made) { return habit.move }
+  }
+
+  Move {}
+}
+
+pub spec fn loops_taken(moves: [Move]) -> Int { moves.sum(move => move.kind.takes) }
+pub spec fn loops_left(moves: [Move]) -> Int { moves.sum(move => move.kind.leaves) }
+
+// Each of the moves is the first match at the point that the ones before it have reached.
+pub spec fn follows_habits(moves: [Move], habits: [Habit], below: [Loop], beat: Beat) -> Bool {
+  every i in 0..moves.size {
+    is_first_match(moves[i], habits, below, beat, loops_taken(moves[..i]), loops_left(moves[..i]))
+  }
+}
+
+// Returns what a knitter with these habits does above this row.
+pub fn plan_row(habits: [Habit], below: [Loop], beat: Beat) -> List<Move> {
+  proved require 1 <= below.size <= max_width
+  claim follows_habits(result, habits, below, beat)
+  claim loops_taken(result) == below.size
+  claim 1 <= loops_left(result) <= max_width
+  claim terminates
+
+  var moves = List<Move>(), at = 0, made = 0
+  while at < below.size {
+    invariant at == loops_taken(moves) and made == loops_left(moves)
+    invariant 0 <= at <= below.size and 0 <= made and made + below.size - at <= max_width
+    invariant at == 0 or made >= 1
+    invariant follows_habits(moves, habits, below, beat)
+
+    move = choose(habits, below, beat, at, made)
+    moves.push(move)
+    at += move.kind.takes
+    made += move.kind.leaves
+  }
+
+  moves
+}
