@@ -16,3 +16,10 @@ pub table Dye | shade: Shade | plant: Str {
   sky         | :pale        | "harebells"
   mint        | :pale        | "yarrow"
 }
+
+// Yarn is measured in the loops that it can make.
+pub type Length = Int where 0 <= it <= longest_ball
+
+pub const longest_ball = 600
+
+pub data Ball { dye: Dye, length: Length }
