@@ -1,0 +1,96 @@
+// The circle of knitters, who pass the scarf around and each knit a few rows of it.
+import ./basket { Basket, Delivery }
+import ./habit { Beat, Habit, Move, follows_habits, plan_row }
+import ./scarf { Row, Scarf, Width }
+import ./stitch { Stitch }
+import ./valley { SheepId, Valley }
+
+pub const circle_size = 4
+
+pub type Seat = Int where 0 <= it < circle_size
+
+// How many rows a knitter works before she passes the scarf on.
+pub type Turn = Int where it >= 1
+
+pub data Knitter { name: Text, basket: Basket, habits: List<Habit>, turn: Turn }
+
+pub data News { seat: Seat, delivery: Delivery }
+
+pub type Circle {
+  pub readonly scarf: Scarf,
+  pub knitters: [Knitter; circle_size],
+  pub readonly valley: Valley,
+  // Who has the scarf, and how many rows of her turn she has knitted.
+  pub readonly holder: Seat = 0,
+  pub readonly rows_done: Int = 0,
+  pub readonly news: News? = none,
+}
+  // A row that's been knitted never changes, and is never lost.
+  claim every method { @scarf.rows.starts_with(old @scarf.rows) }
+
+pub fn Circle.new(take knitters: [Knitter; circle_size], width: Width, seed: Int) -> Circle {
+  scarf = Scarf.cast_on(width, knitters[0].basket.deep.dye)
+  Circle { scarf, knitters, valley: Valley.new(seed) }
+}
+
+// The turn may have been shortened to less than she has already knitted.
+pub fn Circle.beat(self) -> Beat {
+  Beat { row: @rows_done + 1, is_last: @rows_done + 1 >= @knitters[@holder].turn }
+}
+
+spec fn moves_in(stitches: [Stitch]) -> [Move] {
+  stitches.map(made => Move { kind: made.kind, shade: made.dye.shade })
+}
+
+// Has the holder knit one row. At the end of her turn she passes the scarf on, or if she `keeps`
+// it, starts another turn.
+pub fn Circle.knit_row(edit self, keeps: Bool = false) {
+  claim @scarf.rows.size == (old @scarf.rows).size + 1
+  claim follows_habits(
+    moves_in(@scarf.rows[@scarf.newest()].stitches),
+    (old @knitters)[old @holder].habits,
+    (old @scarf).on_needle(),
+    (old self).beat(),
+  )
+
+  beat = @beat()
+  moves = plan_row(@knitters[@holder].habits, @scarf.on_needle(), beat)
+  (stitches, delivery) = work_all(moves, edit @knitters[@holder].basket, edit @valley)
+  if delivery is some(latest) { @news = News { seat: @holder, delivery: latest } }
+  @scarf.add(Row { stitches })
+  @valley.graze()
+
+  @rows_done = if beat.is_last { 0 } else { beat.row }
+  if beat.is_last and not keeps { @holder = (@holder + 1) % circle_size }
+}
+
+// Returns the stitches, and the last ball that had to be fetched for them.
+fn work_all(moves: [Move], edit basket: Basket, edit valley: Valley) -> (List<Stitch>, Delivery?) {
+  claim moves_in(result.0) == moves
+  claim stitch.taken_by(result.0) == habit.loops_taken(moves)
+  claim stitch.left_by(result.0) == habit.loops_left(moves)
+
+  var stitches = List<Stitch>(), latest: Delivery? = none
+  for at, move in moves {
+    invariant moves_in(stitches) == moves[..at]
+    invariant stitch.taken_by(stitches) == habit.loops_taken(moves[..at])
+    invariant stitch.left_by(stitches) == habit.loops_left(moves[..at])
+
+    (made, delivery) = basket.work(move, edit valley)
+    stitches.push(made)
+    latest = delivery else latest
+  }
+
+  (stitches, latest)
+}
+
+// Has this knitter start a turn now.
+pub fn Circle.hand_to(edit self, seat: Seat) {
+  @holder = seat
+  @rows_done = 0
+}
+
+// Shears a sheep for this knitter, without waiting for her yarn to run out.
+pub fn Circle.give_fleece(edit self, seat: Seat, sheep: SheepId) {
+  @news = News { seat, delivery: @knitters[seat].basket.refill(edit @valley, sheep) }
+}
