@@ -1,0 +1,88 @@
+// Draws the scarf, with its newest rows at the top.
+import extra/tui { Frame, Style }
+import ./palette { Light, tint }
+import ./scarf { Scarf, max_width }
+import ./stitch { Look, Loop, loops_of }
+
+// Row numbers go on the left of the scarf, and the mark of a stretch on its right.
+const left_margin = 5
+const right_margin = 1
+
+// A loop is drawn two columns wide if there's room for that.
+type Zoom = Int where 1 <= it <= 2
+
+// Unlike ASCII's slashes, these reach the corners of their cells, so a cable's strands join up.
+const slant = "\u{2571}"
+const backslant = "\u{2572}"
+
+// Raised stitches catch the light and purls lie in shadow, which makes a cable stand out.
+data Texture { small: Str, large: Str, ink: Light, ground: Light }
+
+table texture(look: Look) -> Texture {
+  :knit   => Texture { small: "v", large: "\\/", ink: 72, ground: 100 }
+  :purl   => Texture { small: "-", large: "--", ink: 78, ground: 58 }
+  :gap    => Texture { small: "o", large: "()", ink: 70, ground: 14 }
+  :left   => Texture { small: backslant, large: "▀▄", ink: 145, ground: 72 }
+  :right  => Texture { small: slant, large: "▄▀", ink: 145, ground: 72 }
+  :joined => Texture { small: "^", large: "/\\", ink: 66, ground: 112 }
+  :bobble => Texture { small: "●", large: "◖◗", ink: 160, ground: 72 }
+}
+
+fn zoom(frame: Frame) -> Zoom {
+  if frame.columns >= left_margin + 2 * max_width + right_margin { 2 } else { 1 }
+}
+
+// Returns the first column of a centered row of this many loops.
+fn left_edge(frame: Frame, loops: Size) -> Int {
+  middle = left_margin + (frame.columns - left_margin - right_margin) / 2
+  middle - loops * zoom(frame) / 2
+}
+
+fn draw_loop(edit frame: Frame, column: Int, line: Int, knitted: Loop) {
+  shape = texture(knitted.look)
+  style = Style {
+    color: tint(knitted.dye, shape.ink),
+    background: tint(knitted.dye, shape.ground),
+    bold: knitted.look is :left | :right,
+  }
+
+  frame.put(column, line, if zoom(frame) == 2 { shape.large } else { shape.small }, style)
+}
+
+// Fills the frame with row `top` and those before it.
+pub fn draw_rows(edit frame: Frame, scarf: Scarf, top: Size) {
+  require top < scarf.rows.size
+
+  for line in 0..min(frame.rows, top + 1) {
+    number = top - line
+    loops = loops_of(scarf.rows[number].stitches)
+    start = left_edge(frame, loops.size)
+    for at, knitted in loops {
+      draw_loop(edit frame, start + at * zoom(frame), line, knitted)
+    }
+
+    if number > 0 and number % 10 == 0 { frame.put(0, line, "{number}", Style { dim: true }) }
+  }
+
+  // The cast-on ends in a fringe.
+  if top < frame.rows {
+    cast_on = loops_of(scarf.rows[0].stitches)
+    start = left_edge(frame, cast_on.size)
+    for at, knitted in cast_on {
+      style = Style { color: tint(knitted.dye) }
+      frame.put(start + at * zoom(frame), top + 1, "│", style)
+      frame.put(start + at * zoom(frame), top + 2, if at % 2 == 0 { "│" } else { "╵" }, style)
+    }
+  }
+}
+
+// Draws a needle that's as long as the widest scarf, with these loops on it.
+pub fn draw_needle(edit frame: Frame, loops: [Loop]) {
+  shaft = "━".repeat(max_width * zoom(frame))
+  frame.put(left_edge(frame, max_width) - 1, 0, "●{shaft}╸", Style { color: tint(:brown, 140) })
+
+  start = left_edge(frame, loops.size)
+  for at, held in loops {
+    frame.put(start + at * zoom(frame), 0, "╂", Style { color: tint(held.dye, 115) })
+  }
+}
