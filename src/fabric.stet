@@ -22,10 +22,10 @@ table texture(look: Look) -> Texture {
   :knit   => Texture { small: "v", large: "\\/", ink: 72, ground: 100 }
   :purl   => Texture { small: "-", large: "--", ink: 78, ground: 58 }
   :gap    => Texture { small: "o", large: "()", ink: 70, ground: 14 }
-  :left   => Texture { small: backslant, large: "▀▄", ink: 145, ground: 72 }
-  :right  => Texture { small: slant, large: "▄▀", ink: 145, ground: 72 }
+  :left   => Texture { small: backslant, large: "▀▄", ink: 160, ground: 88 }
+  :right  => Texture { small: slant, large: "▄▀", ink: 160, ground: 88 }
   :joined => Texture { small: "^", large: "/\\", ink: 66, ground: 112 }
-  :bobble => Texture { small: "●", large: "◖◗", ink: 160, ground: 72 }
+  :bobble => Texture { small: "●", large: "◖◗", ink: 160, ground: 88 }
 }
 
 fn zoom(frame: Frame) -> Zoom {

@@ -23,8 +23,8 @@ pub type Rhythm = always | first_row | last_row | odd_rows | even_rows | every_4
 // How wide the row below has to be.
 pub type Span = any_width | narrow | wide
 
-pub const narrow_below = 28
-pub const wide_above = 34
+pub const narrow_below = 24
+pub const wide_above = 30
 
 pub data Move { kind: Kind = :knit, shade: Shade = :deep }
 

@@ -95,8 +95,8 @@ test "rhythms follow the rows of her turn" {
   expect rows_in(:every_8th) == ".......p."
 }
 
-test "narrow is under 28 loops, and wide is over 34" {
+test "narrow is under 24 loops, and wide is over 30" {
   width = each(1..=40)
-  expect matches_at(Habit { span: :narrow }, "r".repeat(width)).has('p') == (width < 28)
-  expect matches_at(Habit { span: :wide }, "r".repeat(width)).has('p') == (width > 34)
+  expect matches_at(Habit { span: :narrow }, "r".repeat(width)).has('p') == (width < 24)
+  expect matches_at(Habit { span: :wide }, "r".repeat(width)).has('p') == (width > 30)
 }

@@ -30,7 +30,7 @@ fn Player.wait(edit self, time: Duration) -> Text {
 
 test "the scarf knits itself" {
   var player = Player.new()
-  expect player.screen().contains("Row 0, 31 wide, steady")
+  expect player.screen().contains("Row 0, 29 wide, steady")
   expect player.wait(3s).contains("Row 10,")
 }
 
