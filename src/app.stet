@@ -1,5 +1,5 @@
 // The state of the interface, and what the user can do to it. It knows nothing about the screen.
-import ./circle { Circle }
+import ./circle { Circle, Knitter, Seat, circle_size }
 import ./village
 
 pub table Pace | row_time: Duration {
@@ -10,7 +10,14 @@ pub table Pace | row_time: Duration {
   frantic      | 40ms
 }
 
-pub data App { circle: Circle, pace: Pace = :steady, is_paused: Bool = false }
+pub data App {
+  circle: Circle,
+  pace: Pace = :steady,
+  is_paused: Bool = false,
+  // The knitter who's being tended, and the position in her list of habits.
+  seat: Seat = 0,
+  cursor: Size = 0,
+}
 
 pub fn App.new(seed: Int) -> App { App { circle: village.gather(seed) } }
 
@@ -19,3 +26,12 @@ pub fn App.knit_row(edit self) { @circle.knit_row() }
 pub fn App.speed_up(edit self) { @pace = Pace.all.get(Int(@pace) + 1) else @pace }
 
 pub fn App.slow_down(edit self) { @pace = Pace.all.get(Int(@pace) - 1) else @pace }
+
+pub fn App.knitter(self) -> read Knitter { @circle.knitters[@seat] }
+
+pub type Step = Int where -1 <= it <= 1
+
+pub fn App.select_neighbor(edit self, step: Step) {
+  @seat = (@seat + step).floor_mod(circle_size)
+  @cursor = 0
+}

@@ -3,17 +3,58 @@ import extra/term_ui as ui
 import extra/tui { Style }
 import ./app { App }
 import ./fabric
+import ./panel
+import ./scenery
+import ./valley { flock_size }
 
 // This runs again after every key or timer, so change the state only inside a handler, such as
 // `if ui.is_pressed(…)` or `if ui.every(…)`.
 pub fn show(edit app: App) {
   if not app.is_paused and ui.every("row", app.pace.row_time) { app.knit_row() }
 
+  ui.row(height: :fill, () => {
+    ui.column(width: :fill, () => show_scarf(app))
+    ui.column(width: :fixed(panel.width), () => {
+      panel.show_knitter(edit app)
+      panel.show_valley(app.circle)
+    })
+  })
+
+  ui.row(gap: 2, () => {
+    ui.label(status(app), width: :fit)
+    ui.label(panel.news(app.circle), style: Style { dim: true }, align: :right, width: :fill)
+  })
+
+  tending_keys(edit app)
+  pace_keys(edit app)
+  if ui.is_pressed(:char('q'), help: "quit") { ui.quit() }
+  ui.key_help()
+}
+
+fn show_scarf(app: App) {
   scarf = app.circle.scarf
+  ui.canvas(
+    height: :fixed(2),
+    (edit frame) => scenery.draw_knitters(edit frame, app.circle, app.seat),
+  )
   ui.canvas(height: :fixed(1), (edit frame) => fabric.draw_needle(edit frame, scarf.on_needle()))
   ui.canvas((edit frame) => fabric.draw_rows(edit frame, scarf, scarf.newest()))
-  ui.label(status(app), style: Style { dim: true })
+}
 
+fn status(app: App) -> Text {
+  pace = if app.is_paused { "paused" } else { app.pace.name }
+  "Row {app.circle.scarf.newest()}, {app.circle.scarf.on_needle().size} wide, {pace}"
+}
+
+fn tending_keys(edit app: App) {
+  if ui.is_pressed(:left) { app.select_neighbor(-1) }
+  if ui.is_pressed(:right, help: "knitter") { app.select_neighbor(1) }
+  for sheep in 0..flock_size {
+    if ui.is_pressed(:char(Char(u8('1' + sheep)))) { app.circle.give_fleece(app.seat, sheep) }
+  }
+}
+
+fn pace_keys(edit app: App) {
   if ui.is_pressed(:char(' '), help: "pause") { app.is_paused = not app.is_paused }
   if ui.is_pressed(:char('.'), help: "one row") {
     app.is_paused = true
@@ -22,11 +63,4 @@ pub fn show(edit app: App) {
 
   if ui.is_pressed(:char('+'), help: "faster") { app.speed_up() }
   if ui.is_pressed(:char('-'), help: "slower") { app.slow_down() }
-  if ui.is_pressed(:char('q'), help: "quit") { ui.quit() }
-  ui.key_help()
-}
-
-fn status(app: App) -> Text {
-  pace = if app.is_paused { "paused" } else { app.pace.name }
-  "Row {app.circle.scarf.newest()}, {app.circle.scarf.on_needle().size} wide, {pace}"
 }

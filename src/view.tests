@@ -1,5 +1,10 @@
 // A Session runs the view with no terminal.
 
+const up = "\x1b[A"
+const down = "\x1b[B"
+const right = "\x1b[C"
+const left = "\x1b[D"
+
 type Player { app: App, session: ui.Session }
 
 fn Player.new(columns: Int = 80, rows: Int = 24) -> Player {
@@ -46,6 +51,22 @@ test "+ and - change the pace, as far as it goes" {
   var player = Player.new()
   expect player.press("+++++").contains("frantic") and player.wait(400ms).contains("Row 10,")
   expect player.press("-------").contains("dozy")
+}
+
+test "the arrows choose a knitter and one of her habits" {
+  var player = Player.new()
+  expect player.screen().contains("Ada, 20 rows a turn")
+    and player.screen().contains("7 purl anywhere")
+  _ = player.press(down + down + up)
+  expect player.app.cursor == 1
+  expect player.press(right).contains("Bryn, 14 rows a turn") and player.app.cursor == 0
+  expect player.press(left + left).contains("Dot, 8 rows a turn")
+}
+
+test "a sheep's number gives its fleece to the selected knitter" {
+  var player = Player.new()
+  expect player.press(right + "3").contains("Thistle ate madder: Bryn's purple is now red.")
+  expect player.app.circle.knitters[1].basket.deep.dye == :red
 }
 
 test "a screen of any size can be drawn" (columns: u8, rows: u8) {

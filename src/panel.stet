@@ -1,0 +1,68 @@
+// The panel beside the scarf, which shows the selected knitter and the valley.
+import extra/term_ui as ui
+import extra/tui { Run, Style }
+import ./app { App }
+import ./circle { Circle }
+import ./habit { Habit }
+import ./palette { tint }
+import ./scenery
+import ./words
+import ./yarn { Ball, longest_ball }
+
+pub const width = 34
+
+const gauge_width = 8
+
+pub fn show_knitter(edit app: App) {
+  knitter = app.knitter()
+  title = "{knitter.name}, {knitter.turn.with_noun("row", "rows")} a turn"
+  ui.panel(title, height: :fill, () => {
+    ui.styled_text(
+      gauge(app.knitter().basket.deep) + gauge(app.knitter().basket.pale),
+      wraps: false,
+    )
+    show_habits(edit app)
+  })
+}
+
+// Shows a ball's color, and how much of it is left.
+fn gauge(ball: Ball) -> List<Run> {
+  full = (ball.length * gauge_width).ceil_div(longest_ball)
+  [
+    Run { text: "{ball.dye.name.pad_start(6)} " },
+    Run { text: "━".repeat(full), style: Style { color: tint(ball.dye, 115) } },
+    Run { text: "{"·".repeat(gauge_width - full)} ", style: Style { dim: true } },
+  ]
+}
+
+fn show_habits(edit app: App) {
+  habits = app.knitter().habits
+  if habits.is_empty() { return ui.text("She has no habits, so she just knits.") }
+
+  app.cursor = ui.list("habits {app.seat}", habits.size, app.cursor, at => ui.row(gap: 1, () => {
+    ui.label("{at + 1}", width: :fit)
+    ui.styled_text(sentence(habits[at]), width: :fill)
+  }))
+}
+
+fn sentence(habit: Habit) -> List<Run> {
+  [
+    Run { text: words.deed(habit), style: Style { bold: true } },
+    Run { text: " {words.occasion(habit)}" },
+  ]
+}
+
+pub fn show_valley(circle: Circle) {
+  ui.canvas(height: :fixed(4), (edit frame) => {
+    scenery.draw_valley(edit frame, circle.valley, circle.scarf.rows.size)
+  })
+}
+
+// Says where the latest ball of yarn came from.
+pub fn news(circle: Circle) -> Text {
+  latest = circle.news else return "The sheep are grazing."
+  delivery = latest.delivery
+  sheep = circle.valley.flock[delivery.sheep].name
+  knitter = circle.knitters[latest.seat].name
+  "{sheep} ate {delivery.fresh.plant}: {knitter}'s {delivery.spent.name} is now {delivery.fresh.name}."
+}
