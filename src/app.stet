@@ -1,5 +1,7 @@
 // The state of the interface, and what the user can do to it. It knows nothing about the screen.
-import ./circle { Circle, Knitter, Seat, circle_size }
+import ./circle { Circle, Knitter, Seat, Turn, circle_size }
+import ./editor { Field, Step }
+import ./habit { Habit, Move }
 import ./village
 
 pub table Pace | row_time: Duration {
@@ -10,18 +12,33 @@ pub table Pace | row_time: Duration {
   frantic      | 40ms
 }
 
-pub data App {
-  circle: Circle,
-  pace: Pace = :steady,
-  is_paused: Bool = false,
+pub type Mode = tending | editing(Field)
+
+// A knitter's ways as they were before a change.
+data Memory { seat: Seat, habits: List<Habit>, turn: Turn, cursor: Size }
+
+// What a new habit starts as. It shows at once, and disturbs little.
+const new_habit = Habit {
+  place: :every_8th,
+  rhythm: :odd_rows,
+  move: Move { kind: :bobble, shade: :pale },
+}
+
+pub type App {
+  pub circle: Circle,
+  pub readonly mode: Mode = :tending,
+  pub readonly pace: Pace = :steady,
+  pub is_paused: Bool = false,
   // The knitter who's being tended, and the position in her list of habits.
-  seat: Seat = 0,
-  cursor: Size = 0,
+  pub readonly seat: Seat = 0,
+  pub cursor: Size = 0,
+  past: List<Memory> = [],
 }
 
 pub fn App.new(seed: Int) -> App { App { circle: village.gather(seed) } }
 
-pub fn App.knit_row(edit self) { @circle.knit_row() }
+// A knitter keeps the scarf while her habit is being edited, so that each change shows at once.
+pub fn App.knit_row(edit self) { @circle.knit_row(keeps: @mode is :editing(_)) }
 
 pub fn App.speed_up(edit self) { @pace = Pace.all.get(Int(@pace) + 1) else @pace }
 
@@ -29,9 +46,79 @@ pub fn App.slow_down(edit self) { @pace = Pace.all.get(Int(@pace) - 1) else @pac
 
 pub fn App.knitter(self) -> read Knitter { @circle.knitters[@seat] }
 
-pub type Step = Int where -1 <= it <= 1
-
 pub fn App.select_neighbor(edit self, step: Step) {
   @seat = (@seat + step).floor_mod(circle_size)
   @cursor = 0
+}
+
+fn App.memory(self) -> Memory {
+  Memory { seat: @seat, habits: @knitter().habits, turn: @knitter().turn, cursor: @cursor }
+}
+
+fn App.remember(edit self) { @past.push(@memory()) }
+
+// Takes back the last change to a knitter's habits. What she knitted by them stays.
+pub fn App.undo(edit self) {
+  Memory { seat, habits, turn, cursor } = @past.pop() else return
+  @seat = seat
+  @cursor = cursor
+  @circle.knitters[seat].habits = habits
+  @circle.knitters[seat].turn = turn
+}
+
+fn App.has_habit(self) -> Bool { @cursor < @knitter().habits.size }
+
+pub fn App.edit_habit(edit self) {
+  if not @has_habit() { return @add_habit() }
+  @remember()
+  @open_editor()
+}
+
+// The new habit goes before the selected one, since a last habit often matches everything.
+pub fn App.add_habit(edit self) {
+  @remember()
+  @cursor = min(@cursor, @knitter().habits.size)
+  @circle.knitters[@seat].habits.insert(@cursor, new_habit)
+  @open_editor()
+}
+
+fn App.open_editor(edit self) {
+  @mode = :editing(:stitch)
+  @circle.hand_to(@seat)
+}
+
+pub fn App.select_field(edit self, step: Step) {
+  if @mode is :editing(field) { @mode = :editing(editor.neighbor(Field.all, field, step)) }
+}
+
+pub fn App.change_field(edit self, step: Step) {
+  :editing(field) = @mode else return
+  edit habit = @circle.knitters[@seat].habits.get(@cursor) else panic("a habit is being edited")
+  field.change(edit habit, step)
+}
+
+pub fn App.keep_edit(edit self) {
+  if @past.last() == @memory() { _ = @past.pop() }
+  @mode = :tending
+}
+
+pub fn App.cancel_edit(edit self) {
+  @undo()
+  @mode = :tending
+}
+
+pub fn App.remove_habit(edit self) {
+  if not @has_habit() { return }
+  @remember()
+  _ = @circle.knitters[@seat].habits.remove(@cursor)
+  if @cursor > 0 and not @has_habit() { @cursor -= 1 }
+}
+
+// Makes the selected habit be tried earlier or later.
+pub fn App.move_habit(edit self, step: Step) {
+  other = @cursor + step
+  if not @has_habit() or not (0 <= other < @knitter().habits.size) { return }
+  @remember()
+  @circle.knitters[@seat].habits.swap(@cursor, other)
+  @cursor = other
 }

@@ -3,6 +3,7 @@ import extra/term_ui as ui
 import extra/tui { Run, Style }
 import ./app { App }
 import ./circle { Circle }
+import ./editor { Field }
 import ./habit { Habit }
 import ./palette { tint }
 import ./scenery
@@ -21,7 +22,10 @@ pub fn show_knitter(edit app: App) {
       gauge(app.knitter().basket.deep) + gauge(app.knitter().basket.pale),
       wraps: false,
     )
-    show_habits(edit app)
+    match app.mode {
+      :tending => show_habits(edit app)
+      :editing(field) => show_editor(app, field)
+    }
   })
 }
 
@@ -37,12 +41,30 @@ fn gauge(ball: Ball) -> List<Run> {
 
 fn show_habits(edit app: App) {
   habits = app.knitter().habits
-  if habits.is_empty() { return ui.text("She has no habits, so she just knits.") }
+  if habits.is_empty() {
+    return ui.text("She has no habits, so she just knits. Press a to add one.")
+  }
 
   app.cursor = ui.list("habits {app.seat}", habits.size, app.cursor, at => ui.row(gap: 1, () => {
     ui.label("{at + 1}", width: :fit)
     ui.styled_text(sentence(habits[at]), width: :fill)
   }))
+}
+
+fn show_editor(app: App, selected: Field) {
+  habit = app.knitter().habits.get(app.cursor) else panic("a habit is being edited")
+  ui.separator()
+  for field in Field.all {
+    value = field.value(habit)
+    if field == selected {
+      ui.label("{field.label.pad_end(7)}< {value} >", style: Style { reverse: true })
+    } else {
+      ui.label("{field.label.pad_end(9)}{value}")
+    }
+  }
+
+  ui.separator()
+  ui.styled_text(sentence(habit))
 }
 
 fn sentence(habit: Habit) -> List<Run> {

@@ -1,7 +1,7 @@
 // What the screen shows, and what each key does.
 import extra/term_ui as ui
-import extra/tui { Style }
-import ./app { App }
+import extra/tui { Run, Style }
+import ./app { App, Mode }
 import ./fabric
 import ./panel
 import ./scenery
@@ -25,10 +25,31 @@ pub fn show(edit app: App) {
     ui.label(panel.news(app.circle), style: Style { dim: true }, align: :right, width: :fill)
   })
 
-  tending_keys(edit app)
+  ui.styled_text(hint_line(app.mode), wraps: false)
+
+  match app.mode {
+    :tending => tending_keys(edit app)
+    :editing(_) => editing_keys(edit app)
+  }
+
   pace_keys(edit app)
-  if ui.is_pressed(:char('q'), help: "quit") { ui.quit() }
-  ui.key_help()
+}
+
+// Each hint is a key and what it does.
+table hints(mode: Mode) -> Str {
+  :tending    => "←→ knitter|↑↓ habit|Enter edit|a add|x remove|u undo|q quit"
+  :editing(_) => "↑↓ part|←→ change|Enter keep|Esc cancel|Space pause"
+}
+
+fn hint_line(mode: Mode) -> List<Run> {
+  var runs = List<Run>()
+  for hint in hints(mode).split('|') {
+    key_size = hint.find_or_end(' ')
+    runs.push(Run { text: hint[..key_size], style: Style { bold: true } })
+    runs.push(Run { text: "{hint[key_size..]}  ", style: Style { dim: true } })
+  }
+
+  runs
 }
 
 fn show_scarf(app: App) {
@@ -48,19 +69,35 @@ fn status(app: App) -> Text {
 
 fn tending_keys(edit app: App) {
   if ui.is_pressed(:left) { app.select_neighbor(-1) }
-  if ui.is_pressed(:right, help: "knitter") { app.select_neighbor(1) }
+  if ui.is_pressed(:right) { app.select_neighbor(1) }
+  if ui.is_pressed(:enter) { app.edit_habit() }
+  if ui.is_pressed(:char('a')) { app.add_habit() }
+  if ui.is_pressed(:char('x')) { app.remove_habit() }
+  if ui.is_pressed(:char('[')) { app.move_habit(-1) }
+  if ui.is_pressed(:char(']')) { app.move_habit(1) }
+  if ui.is_pressed(:char('u')) { app.undo() }
+  if ui.is_pressed(:char('q')) { ui.quit() }
   for sheep in 0..flock_size {
     if ui.is_pressed(:char(Char(u8('1' + sheep)))) { app.circle.give_fleece(app.seat, sheep) }
   }
 }
 
+fn editing_keys(edit app: App) {
+  if ui.is_pressed(:up) { app.select_field(-1) }
+  if ui.is_pressed(:down) { app.select_field(1) }
+  if ui.is_pressed(:left) { app.change_field(-1) }
+  if ui.is_pressed(:right) { app.change_field(1) }
+  if ui.is_pressed(:enter) { app.keep_edit() }
+  if ui.is_pressed(:escape) { app.cancel_edit() }
+}
+
 fn pace_keys(edit app: App) {
-  if ui.is_pressed(:char(' '), help: "pause") { app.is_paused = not app.is_paused }
-  if ui.is_pressed(:char('.'), help: "one row") {
+  if ui.is_pressed(:char(' ')) { app.is_paused = not app.is_paused }
+  if ui.is_pressed(:char('.')) {
     app.is_paused = true
     app.knit_row()
   }
 
-  if ui.is_pressed(:char('+'), help: "faster") { app.speed_up() }
-  if ui.is_pressed(:char('-'), help: "slower") { app.slow_down() }
+  if ui.is_pressed(:char('+')) { app.speed_up() }
+  if ui.is_pressed(:char('-')) { app.slow_down() }
 }

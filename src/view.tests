@@ -1,9 +1,11 @@
 // A Session runs the view with no terminal.
+import ./habit { Habit, Move }
 
 const up = "\x1b[A"
 const down = "\x1b[B"
 const right = "\x1b[C"
 const left = "\x1b[D"
+const escape = "\x1b"
 
 type Player { app: App, session: ui.Session }
 
@@ -67,6 +69,52 @@ test "a sheep's number gives its fleece to the selected knitter" {
   var player = Player.new()
   expect player.press(right + "3").contains("Thistle ate madder: Bryn's purple is now red.")
   expect player.app.circle.knitters[1].basket.deep.dye == :red
+}
+
+fn Player.habits(self) -> List<Habit> { @app.knitter().habits }
+
+test "a new habit shows in the scarf while it's being edited" {
+  var player = Player.new()
+  _ = player.press(left + "a" + right + down + right + down + left.repeat(11))
+  expect player.screen().contains("Above  < a red one >")
+  _ = player.press((down + down + down) + right + down + left.repeat(3))
+  expect player.habits()[0] == Habit { above: :dye(:red), move: Move { kind: :make_two } }
+
+  // Dot's second stripe is red. She keeps the scarf past the end of her turn.
+  expect player.press("..").contains("29 wide") and player.press(".").contains("40 wide")
+  _ = player.press(".".repeat(20))
+  expect player.app.circle.holder == 3
+  expect player.press("\r").contains("1 make two above a red one")
+}
+
+test "Esc takes back an edit, and a new habit" {
+  var player = Player.new()
+  before = player.habits()
+  _ = player.press(each("\r", "a") + right)
+  expect player.habits() != before
+  expect player.press(escape).contains("7 purl anywhere") and player.habits() == before
+}
+
+test "habits can be moved and removed, and u takes back each change" {
+  var player = Player.new()
+  before = player.habits()
+  _ = player.press("[]]")
+  expect player.habits() == [before[1], before[2], before[0]] + before[3..]
+    and player.app.cursor == 2
+  expect player.press("x".repeat(9)).contains("She has no habits")
+
+  _ = player.press(right + "\r\r" + "u".repeat(9))
+  expect player.app.seat == 0 and player.habits() == before
+}
+
+test "no keys break the screen or the scarf" (choices: List<u8>) {
+  var player = Player.new()
+  for choice in choices {
+    events = player.session.active_events()
+    player.session.send_event(events[choice % events.size])
+    _ = player.screen()
+    expect player.habits().is_empty() or player.app.cursor < player.habits().size
+  }
 }
 
 test "a screen of any size can be drawn" (columns: u8, rows: u8) {
