@@ -2,6 +2,7 @@
 import ./circle { Circle, Knitter, Seat, Turn, circle_size }
 import ./editor { Field, Step }
 import ./habit { Habit, Move }
+import ./lesson { Lesson }
 import ./village
 
 pub table Pace | row_time: Duration {
@@ -12,7 +13,7 @@ pub table Pace | row_time: Duration {
   frantic      | 40ms
 }
 
-pub type Mode = tending | editing(Field)
+pub type Mode = tending | editing(Field) | learning(Lesson)
 
 // A knitter's ways as they were before a change.
 data Memory { seat: Seat, habits: List<Habit>, turn: Turn, cursor: Size }
@@ -29,6 +30,8 @@ pub type App {
   pub readonly mode: Mode = :tending,
   pub readonly pace: Pace = :steady,
   pub is_paused: Bool = false,
+  // Whether the knitter who has the scarf was asked not to pass it on.
+  pub readonly is_kept: Bool = false,
   // The knitter who's being tended, and the position in her list of habits.
   pub readonly seat: Seat = 0,
   pub cursor: Size = 0,
@@ -38,7 +41,7 @@ pub type App {
 pub fn App.new(seed: Int) -> App { App { circle: village.gather(seed) } }
 
 // A knitter keeps the scarf while her habit is being edited, so that each change shows at once.
-pub fn App.knit_row(edit self) { @circle.knit_row(keeps: @mode is :editing(_)) }
+pub fn App.knit_row(edit self) { @circle.knit_row(keeps: @is_kept or @mode is :editing(_)) }
 
 pub fn App.speed_up(edit self) { @pace = Pace.all.get(Int(@pace) + 1) else @pace }
 
@@ -99,12 +102,12 @@ pub fn App.change_field(edit self, step: Step) {
 
 pub fn App.keep_edit(edit self) {
   if @past.last() == @memory() { _ = @past.pop() }
-  @mode = :tending
+  @go_back()
 }
 
 pub fn App.cancel_edit(edit self) {
   @undo()
-  @mode = :tending
+  @go_back()
 }
 
 pub fn App.remove_habit(edit self) {
@@ -122,3 +125,33 @@ pub fn App.move_habit(edit self, step: Step) {
   @circle.knitters[@seat].habits.swap(@cursor, other)
   @cursor = other
 }
+
+pub fn App.change_turn(edit self, step: Step) {
+  turn = Turn.of(@knitter().turn + step) else return
+  @remember()
+  @circle.knitters[@seat].turn = turn
+}
+
+// Has the selected knitter keep the scarf, or pass it on again if she was keeping it.
+pub fn App.toggle_keeping(edit self) {
+  @is_kept = not (@is_kept and @circle.holder == @seat)
+  if @circle.holder != @seat { @circle.hand_to(@seat) }
+}
+
+pub fn App.offer_lessons(edit self) { @mode = :learning(:branches) }
+
+pub fn App.select_lesson(edit self, step: Step) {
+  if @mode is :learning(current) {
+    @mode = :learning(editor.neighbor(Lesson.all, current, step))
+  }
+}
+
+pub fn App.learn(edit self, chosen: Lesson) {
+  @remember()
+  chosen.teach(edit @circle.knitters[@seat])
+  @circle.hand_to(@seat)
+  @cursor = 0
+  @go_back()
+}
+
+pub fn App.go_back(edit self) { @mode = :tending }

@@ -5,6 +5,7 @@ import ./app { App }
 import ./circle { Circle }
 import ./editor { Field }
 import ./habit { Habit }
+import ./lesson { Lesson }
 import ./palette { tint }
 import ./scenery
 import ./words
@@ -16,7 +17,8 @@ const gauge_width = 8
 
 pub fn show_knitter(edit app: App) {
   knitter = app.knitter()
-  title = "{knitter.name}, {knitter.turn.with_noun("row", "rows")} a turn"
+  keeping = if app.is_kept and app.circle.holder == app.seat { ", kept" } else { "" }
+  title = "{knitter.name}, {knitter.turn.with_noun("row", "rows")} a turn{keeping}"
   ui.panel(title, height: :fill, () => {
     ui.styled_text(
       gauge(app.knitter().basket.deep) + gauge(app.knitter().basket.pale),
@@ -25,6 +27,7 @@ pub fn show_knitter(edit app: App) {
     match app.mode {
       :tending => show_habits(edit app)
       :editing(field) => show_editor(app, field)
+      :learning(selected) => show_lessons(selected)
     }
   })
 }
@@ -65,6 +68,14 @@ fn show_editor(app: App, selected: Field) {
 
   ui.separator()
   ui.styled_text(sentence(habit))
+}
+
+fn show_lessons(selected: Lesson) {
+  ui.separator()
+  ui.label("Replace her habits with:")
+  for offered in Lesson.all {
+    ui.label("  {offered.title}", style: Style { reverse: offered == selected })
+  }
 }
 
 fn sentence(habit: Habit) -> List<Run> {

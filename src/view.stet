@@ -3,6 +3,7 @@ import extra/term_ui as ui
 import extra/tui { Run, Style }
 import ./app { App, Mode }
 import ./fabric
+import ./lesson { Lesson }
 import ./panel
 import ./scenery
 import ./valley { flock_size }
@@ -30,6 +31,7 @@ pub fn show(edit app: App) {
   match app.mode {
     :tending => tending_keys(edit app)
     :editing(_) => editing_keys(edit app)
+    :learning(selected) => learning_keys(edit app, selected)
   }
 
   pace_keys(edit app)
@@ -37,8 +39,9 @@ pub fn show(edit app: App) {
 
 // Each hint is a key and what it does.
 table hints(mode: Mode) -> Str {
-  :tending    => "←→ knitter|↑↓ habit|Enter edit|a add|x remove|u undo|q quit"
-  :editing(_) => "↑↓ part|←→ change|Enter keep|Esc cancel|Space pause"
+  :tending     => "←→ knitter|↑↓ habit|Enter edit|a add|l lesson|q quit"
+  :editing(_)  => "↑↓ part|←→ change|Enter keep|Esc cancel|Space pause"
+  :learning(_) => "↑↓ lesson|Enter learn|Esc cancel"
 }
 
 fn hint_line(mode: Mode) -> List<Run> {
@@ -75,6 +78,10 @@ fn tending_keys(edit app: App) {
   if ui.is_pressed(:char('x')) { app.remove_habit() }
   if ui.is_pressed(:char('[')) { app.move_habit(-1) }
   if ui.is_pressed(:char(']')) { app.move_habit(1) }
+  if ui.is_pressed(:char('<')) { app.change_turn(-1) }
+  if ui.is_pressed(:char('>')) { app.change_turn(1) }
+  if ui.is_pressed(:char('k')) { app.toggle_keeping() }
+  if ui.is_pressed(:char('l')) { app.offer_lessons() }
   if ui.is_pressed(:char('u')) { app.undo() }
   if ui.is_pressed(:char('q')) { ui.quit() }
   for sheep in 0..flock_size {
@@ -89,6 +96,13 @@ fn editing_keys(edit app: App) {
   if ui.is_pressed(:right) { app.change_field(1) }
   if ui.is_pressed(:enter) { app.keep_edit() }
   if ui.is_pressed(:escape) { app.cancel_edit() }
+}
+
+fn learning_keys(edit app: App, selected: Lesson) {
+  if ui.is_pressed(:up) { app.select_lesson(-1) }
+  if ui.is_pressed(:down) { app.select_lesson(1) }
+  if ui.is_pressed(:enter) { app.learn(selected) }
+  if ui.is_pressed(:escape) { app.go_back() }
 }
 
 fn pace_keys(edit app: App) {

@@ -107,6 +107,28 @@ test "habits can be moved and removed, and u takes back each change" {
   expect player.app.seat == 0 and player.habits() == before
 }
 
+test "a lesson replaces a knitter's habits, and she tries it at once" {
+  var player = Player.new()
+  expect player.press(right + "l").contains("Ladders and ropes")
+  expect player.press(up + up + up + "\r").contains("2 cross a pair after a gap")
+  expect player.app.circle.holder == 1 and player.app.knitter().turn == 10
+  expect player.press("u").contains("Bryn, 14 rows") and player.habits() == Lesson.lace.habits()
+}
+
+test "a turn can be made longer, or as short as one row" {
+  var player = Player.new()
+  expect player.press(">>").contains("Ada, 22 rows a turn")
+  expect player.press("<".repeat(30)).contains("Ada, 1 row a turn")
+}
+
+test "a knitter keeps the scarf until she's asked again" {
+  var player = Player.new()
+  expect player.press(left + "k" + ".".repeat(16)).contains("Dot, 8 rows a turn, kept")
+  expect player.app.circle.holder == 3
+  _ = player.press("k" + ".".repeat(8))
+  expect player.app.circle.holder == 0
+}
+
 test "no keys break the screen or the scarf" (choices: List<u8>) {
   var player = Player.new()
   for choice in choices {
