@@ -1,0 +1,90 @@
+// A stretch of the scarf, put in the order that a person would knit it.
+import ./scarf { Scarf }
+import ./stitch { Stitch, left_by, taken_by }
+
+// A flat scarf is turned after each row. Facing its front, one works from right to left. Facing its
+// back, one works the other way, as the front sees it.
+pub type Side = front | back
+
+pub data Repeat { stitch: Stitch, times: Int }
+
+pub data Line { side: Side, repeats: List<Repeat>, uses: Int, leaves: Int }
+
+// The stitches that these repeats ask for, one by one.
+spec fn spelled_out(repeats: [Repeat]) -> [Stitch] {
+  last = repeats.last() else return []
+  spelled_out(repeats[..repeats.size - 1]) + copies(last.stitch, last.times)
+}
+
+spec fn copies(stitch: Stitch, times: Int) -> [Stitch] {
+  if times <= 0 { [] } else { copies(stitch, times - 1) + [stitch] }
+}
+
+fn gather_repeats(stitches: [Stitch]) -> List<Repeat> {
+  claim spelled_out(result) == stitches
+
+  var repeats = List<Repeat>()
+  for at, stitch in stitches {
+    invariant spelled_out(repeats) == stitches[..at]
+    invariant every repeat in repeats { 1 <= repeat.times <= at }
+
+    if repeats.last() is some(last) and last.stitch == stitch {
+      repeats[repeats.size - 1].times += 1
+    } else {
+      repeats.push(Repeat { stitch, times: 1 })
+    }
+  }
+
+  repeats
+}
+
+// The line asks for just this row's stitches, and gives its counts.
+spec fn describes(line: Line, row: [Stitch]) -> Bool {
+  line.uses == taken_by(row)
+    and line.leaves == left_by(row)
+    and spelled_out(line.repeats) == if line.side is :front { row.reversed() } else { row }
+}
+
+fn line_for(row: [Stitch], side: Side) -> Line {
+  claim describes(result, row) and result.side == side
+
+  repeats = if side is :front { gather_repeats(row.reversed()) } else { gather_repeats(row) }
+  uses = row.sum(stitch => stitch.kind.takes)
+  leaves = row.sum(stitch => stitch.kind.leaves)
+  Line { side, repeats, uses, leaves }
+}
+
+// Returns a line for each of the rows from `first` to `last`, starting on the front.
+pub fn lines_for(scarf: Scarf, first: Size, last: Size) -> List<Line> {
+  require 1 <= first <= last < scarf.rows.size
+  claim result.size == last - first + 1
+  claim every at, line in result { describes(line, scarf.rows[first + at].stitches) }
+  claim every at, line in result { (line.side is :front) == (at % 2 == 0) }
+
+  // Nobody who follows the lines has stitches left over, or runs short.
+  claim every at in 1..result.size { result[at].uses == result[at - 1].leaves }
+
+  var lines = List<Line>()
+  for at in 0..last - first + 1 {
+    invariant lines.size == at
+    invariant every done, line in lines { describes(line, scarf.rows[first + done].stitches) }
+    invariant every done, line in lines { (line.side is :front) == (done % 2 == 0) }
+
+    lines.push(line_for(scarf.rows[first + at].stitches, if at % 2 == 0 { :front } else { :back }))
+  }
+
+  lines
+}
+
+test "a row on the front is worked from right to left, with repeats gathered" {
+  red = Stitch { kind: :knit, dye: :red }
+  gold = Stitch { kind: :make_two, dye: :gold }
+  expect line_for([red, red, gold], :front) == Line {
+    side: :front,
+    repeats: [Repeat { stitch: gold, times: 1 }, Repeat { stitch: red, times: 2 }],
+    uses: 3,
+    leaves: 4,
+  }
+
+  expect line_for([red, red, gold], :back).repeats[0] == Repeat { stitch: red, times: 2 }
+}
