@@ -1,0 +1,136 @@
+// A reader knits from the text alone, knowing only what the abbreviations mean, and has to end up
+// with the same fabric as the scarf.
+import ./habit { Habit, Move }
+import ./circle { Circle }
+import ./scarf { Row, Width }
+import ./stitch { Look, Loop, Stitch, loops_of }
+import ./village
+
+// Returns how many loops an abbreviation takes, and what it leaves, in the order that they're made
+// and as the front shows them. One that makes no sense on this side is refused.
+fn meaning_of(word: Str, is_front: Bool) -> (Int, List<Look>) {
+  match (word, is_front) {
+    ("k", true) | ("p", false) => (1, [:knit])
+    ("p", true) | ("k", false) => (1, [:purl])
+    ("yo", _) => (0, [:gap])
+    ("MB", _) => (1, [:bobble])
+    ("kfb", true) => (1, [:right, :left])
+    ("pfb", false) => (1, [:left, :right])
+    ("kyok", true) => (1, [:right, :gap, :left])
+    ("pyop", false) => (1, [:left, :gap, :right])
+    ("k2tog", true) | ("ssk", true) | ("p2tog", false) | ("ssp", false) => (2, [:joined])
+    ("k3tog", true) | ("p3tog", false) => (3, [:joined])
+    ("LPC", true) => (2, [:purl, :left])
+    ("LPC", false) => (2, [:left, :purl])
+    ("RPC", true) => (2, [:right, :purl])
+    ("RPC", false) => (2, [:purl, :right])
+    ("RC", true) => (2, [:right, :left])
+    ("RCp", false) => (2, [:left, :right])
+    else => panic("{word} can't be worked on this side")
+  }
+}
+
+fn number(digits: Str) -> Int { digits.to_int() else panic("{digits} isn't a number") }
+
+fn between(text: Str, start: Str, end: Str) -> Str {
+  (text.cut_text(start).1 else panic("{text} has no {start}")).cut_text(end).0
+}
+
+// Turns "k2, (yo, ssk) 2 times" into k, k, yo, ssk, yo, ssk.
+fn single_steps(steps: Str) -> List<Text> {
+  var done = List<Text>(), group_start = 0
+  for step in steps.split_text(", ") {
+    if step.starts_with("(") { group_start = done.size }
+    (word, ending) = step.trim_prefix("(").cut(')')
+    if word[..1] is "k" | "p" and word[1..].to_int() is some(count) {
+      for _ in 0..count { done.push(word[..1]) }
+    } else {
+      done.push(word)
+    }
+
+    if ending is some(times) {
+      group = copy done[group_start..]
+      for _ in 1..number(between(times, " ", " times")) { done.extend(group) }
+    }
+  }
+
+  done
+}
+
+// Returns the loops that each row leaves, from left to right.
+fn follow(text: Str) -> List<List<Loop>> {
+  var on_needle = number(between(text, "Cast on ", " ")), rows = List<List<Loop>>()
+  for line in text.lines().filter(line => line.starts_with("Row ")) {
+    is_front = rows.size % 2 == 0
+    expect line.starts_with("Row {rows.size + 1} ({if is_front { "RS" } else { "WS" }}): ")
+
+    var used = 0, loops = List<Loop>()
+    for color in between(line, ": ", ". [").split_text("; ") {
+      (name, steps) = color.trim_prefix("in ").cut_text(", ")
+      dye = Dye.from_name(name) else panic("{name} isn't a color")
+      expect between(text, "Yarn: ", "\n").contains(name)
+      for word in single_steps(steps else panic("nothing is knitted in {name}")) {
+        expect text.contains("\n  {word} ")
+        (takes, looks) = meaning_of(word, is_front)
+        used += takes
+        for look in looks { loops.push(Loop { look, dye }) }
+      }
+    }
+
+    expect used == on_needle and line.ends_with("[uses {used}, leaves {loops.size}]")
+    on_needle = loops.size
+    rows.push(if is_front { loops.reversed() } else { loops })
+  }
+
+  expect number(between(text, "Bind off ", " ")) == on_needle
+  rows
+}
+
+fn expect_same_fabric(scarf: Scarf, first: Size, last: Size) {
+  expect follow(write(scarf, first, last))
+    == scarf.rows[first..last + 1].map(row => loops_of(row.stitches))
+}
+
+test "a short stretch reads like a knitting pattern" {
+  var scarf = Scarf.cast_on(7, :teal)
+  kinds: List<Kind> = [:knit, :knit, :make_two, :gap_left, :gap_left]
+  scarf.add(Row {
+    stitches: kinds.map(kind => Stitch { kind, dye: if kind is :knit { :red } else { :gold } }),
+  })
+
+  scarf.add(Row { stitches: List.filled(4, Stitch { kind: :join_two, dye: :red }) })
+  expect write(scarf, 1, 2).ends_with("""
+    Cast on 7 stitches.
+    Row 1 (RS): in gold, (k2tog, yo) 2 times, kfb; in red, k2. [uses 7, leaves 8]
+    Row 2 (WS): in red, (p2tog) 4 times. [uses 8, leaves 4]
+    Bind off 4 stitches.
+
+    """)
+  expect not write(scarf, 1, 2).contains("cable")
+}
+
+test "every kind of stitch can be followed on both sides" {
+  var knitters = copy village.gather(1).knitters
+  knitters[0].habits = [Habit { move: Move { kind: each(Kind.all) } }]
+  var circle = Circle.new(knitters, 10, 1)
+  for _ in 0..2 { circle.knit_row() }
+  expect_same_fabric(circle.scarf, 1, 2)
+}
+
+test "any stretch of the village's scarf can be followed" (start: u8, length: u8) {
+  var circle = village.gather(1)
+  for _ in 0..=Int(start) + length { circle.knit_row() }
+  expect_same_fabric(circle.scarf, Int(start) + 1, Int(start) + length + 1)
+}
+
+test "a scarf from any habits can be followed" (
+  habits: List<Habit>,
+  moves: List<Move>,
+  width: Width,
+) {
+  var knitters = copy village.gather(1).knitters
+  knitters[0].habits = habits + moves.map(move => Habit { move })
+  var circle = Circle.new(knitters, width, 1)
+  for _ in 0..24 { circle.knit_row() }
+  expect_same_fabric(circle.scarf, 1, 24)
+}
