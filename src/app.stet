@@ -3,6 +3,8 @@ import ./circle { Circle, Knitter, Seat, Turn, circle_size }
 import ./editor { Field, Step }
 import ./habit { Habit, Move }
 import ./lesson { Lesson }
+import ./saving
+import ./stretch { RowNumber, Stretch }
 import ./village
 
 pub table Pace | row_time: Duration {
@@ -13,7 +15,7 @@ pub table Pace | row_time: Duration {
   frantic      | 40ms
 }
 
-pub type Mode = tending | editing(Field) | learning(Lesson)
+pub type Mode = tending | editing(Field) | learning(Lesson) | picking(Stretch)
 
 // A knitter's ways as they were before a change.
 data Memory { seat: Seat, habits: List<Habit>, turn: Turn, cursor: Size }
@@ -35,6 +37,8 @@ pub type App {
   // The knitter who's being tended, and the position in her list of habits.
   pub readonly seat: Seat = 0,
   pub cursor: Size = 0,
+  // What became of the last attempt to save.
+  pub notice: Text = "",
   past: List<Memory> = [],
 }
 
@@ -42,6 +46,9 @@ pub fn App.new(seed: Int) -> App { App { circle: village.gather(seed) } }
 
 // A knitter keeps the scarf while her habit is being edited, so that each change shows at once.
 pub fn App.knit_row(edit self) { @circle.knit_row(keeps: @is_kept or @mode is :editing(_)) }
+
+// The knitters wait while a stretch is being picked, so that it holds still.
+pub fn App.is_knitting(self) -> Bool { not @is_paused and @mode is not :picking(_) }
 
 pub fn App.speed_up(edit self) { @pace = Pace.all.get(Int(@pace) + 1) else @pace }
 
@@ -155,3 +162,34 @@ pub fn App.learn(edit self, chosen: Lesson) {
 }
 
 pub fn App.go_back(edit self) { @mode = :tending }
+
+pub fn App.start_picking(edit self) {
+  newest = RowNumber.of(@circle.scarf.newest()) else {
+    @notice = "Nothing has been knitted yet."
+    return
+  }
+
+  @mode = :picking(Stretch { anchor: newest, cursor: newest })
+}
+
+pub fn App.move_end(edit self, rows: Int) {
+  newest = RowNumber.of(@circle.scarf.newest()) else panic("picking starts after the first row")
+  if @mode is :picking(picked) { @mode = :picking(picked.moved(rows, newest)) }
+}
+
+pub fn App.drop_anchor(edit self) {
+  if @mode is :picking(picked) {
+    @mode = :picking(Stretch { ..picked, anchor: picked.cursor })
+  }
+}
+
+// After a failure the stretch is still picked, so that it can be tried again.
+pub fn App.save(edit self, picked: Stretch) {
+  name = saving.save(@circle.scarf, picked) catch e {
+    @notice = "Not saved: {e}"
+    return
+  }
+
+  @notice = "Saved as {name}"
+  @go_back()
+}

@@ -3,6 +3,7 @@ import extra/tui { Frame, Style }
 import ./palette { Light, tint }
 import ./scarf { Scarf, max_width }
 import ./stitch { Look, Loop, loops_of }
+import ./stretch { Stretch }
 
 // Row numbers go on the left of the scarf, and the mark of a stretch on its right.
 const left_margin = 5
@@ -72,6 +73,22 @@ pub fn draw_rows(edit frame: Frame, scarf: Scarf, top: Size) {
       style = Style { color: tint(knitted.dye) }
       frame.put(start + at * zoom(frame), top + 1, "│", style)
       frame.put(start + at * zoom(frame), top + 2, if at % 2 == 0 { "│" } else { "╵" }, style)
+    }
+  }
+}
+
+// Draws the rows around the moving end of a stretch, and marks those that are in it.
+pub fn draw_stretch(edit frame: Frame, scarf: Scarf, picked: Stretch) {
+  top = min(scarf.newest(), picked.cursor + frame.rows / 2)
+  draw_rows(edit frame, scarf, top)
+
+  style = Style { color: tint(:gold), bold: true }
+  for line in 0..frame.rows {
+    number = top - line
+    if picked.has(number) { frame.put(frame.columns - right_margin, line, "┃", style) }
+    if number == picked.cursor {
+      frame.put(0, line, "{number}▶", style)
+      frame.put(frame.columns - right_margin, line, "◀", style)
     }
   }
 }

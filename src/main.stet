@@ -9,6 +9,9 @@ import extra/term_ui as ui
 import ./app { App }
 import ./view
 
+// Saving never overwrites a file: the only thing that's done to files is to make a new one.
+claim never uses files except [io.save_new]
+
 // Tend a scarf that knits itself.
 data Options {
   seed: Int?,  // decides where the sheep wander, so that a scarf can be knitted again

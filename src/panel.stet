@@ -8,6 +8,7 @@ import ./habit { Habit }
 import ./lesson { Lesson }
 import ./palette { tint }
 import ./scenery
+import ./stretch { Stretch }
 import ./words
 import ./yarn { Ball, longest_ball }
 
@@ -15,7 +16,24 @@ pub const width = 34
 
 const gauge_width = 8
 
-pub fn show_knitter(edit app: App) {
+pub fn show(edit app: App) {
+  if app.mode is :picking(picked) { show_stretch(picked) } else { show_knitter(edit app) }
+  show_valley(app.circle)
+}
+
+fn show_stretch(picked: Stretch) {
+  count = picked.last() - picked.first() + 1
+  ui.panel("Save a stretch", height: :fill, gap: 1, () => {
+    ui.text(
+      "Rows {picked.first()} to {picked.last()} ({count.with_noun("row", "rows")})",
+      style: Style { bold: true },
+    )
+    ui.text("Move to one end and press m. Then move to the other, and press Enter.")
+    ui.text("↑ ↓        a row\nPgUp PgDn  10 rows\n[ ]        500 rows\nHome End   newest, oldest")
+  })
+}
+
+fn show_knitter(edit app: App) {
   knitter = app.knitter()
   keeping = if app.is_kept and app.circle.holder == app.seat { ", kept" } else { "" }
   title = "{knitter.name}, {knitter.turn.with_noun("row", "rows")} a turn{keeping}"
@@ -28,6 +46,7 @@ pub fn show_knitter(edit app: App) {
       :tending => show_habits(edit app)
       :editing(field) => show_editor(app, field)
       :learning(selected) => show_lessons(selected)
+      :picking(_) => {}
     }
   })
 }
@@ -85,7 +104,7 @@ fn sentence(habit: Habit) -> List<Run> {
   ]
 }
 
-pub fn show_valley(circle: Circle) {
+fn show_valley(circle: Circle) {
   ui.canvas(height: :fixed(4), (edit frame) => {
     scenery.draw_valley(edit frame, circle.valley, circle.scarf.rows.size)
   })

@@ -6,25 +6,22 @@ import ./fabric
 import ./lesson { Lesson }
 import ./panel
 import ./scenery
+import ./stretch { Stretch }
 import ./valley { flock_size }
+
+const notice_time = 8s
 
 // This runs again after every key or timer, so change the state only inside a handler, such as
 // `if ui.is_pressed(…)` or `if ui.every(…)`.
 pub fn show(edit app: App) {
-  if not app.is_paused and ui.every("row", app.pace.row_time) { app.knit_row() }
+  if app.is_knitting() and ui.every("row", app.pace.row_time) { app.knit_row() }
 
   ui.row(height: :fill, () => {
     ui.column(width: :fill, () => show_scarf(app))
-    ui.column(width: :fixed(panel.width), () => {
-      panel.show_knitter(edit app)
-      panel.show_valley(app.circle)
-    })
+    ui.column(width: :fixed(panel.width), () => panel.show(edit app))
   })
 
-  ui.row(gap: 2, () => {
-    ui.label(status(app), width: :fit)
-    ui.label(panel.news(app.circle), style: Style { dim: true }, align: :right, width: :fill)
-  })
+  show_status(edit app)
 
   ui.styled_text(hint_line(app.mode), wraps: false)
 
@@ -32,16 +29,18 @@ pub fn show(edit app: App) {
     :tending => tending_keys(edit app)
     :editing(_) => editing_keys(edit app)
     :learning(selected) => learning_keys(edit app, selected)
+    :picking(picked) => picking_keys(edit app, picked)
   }
 
-  pace_keys(edit app)
+  if app.mode is not :picking(_) { pace_keys(edit app) }
 }
 
 // Each hint is a key and what it does.
 table hints(mode: Mode) -> Str {
-  :tending     => "←→ knitter|↑↓ habit|Enter edit|a add|l lesson|q quit"
+  :tending     => "←→ knitter|↑↓ habit|Enter edit|a add|l lesson|s save|q quit"
   :editing(_)  => "↑↓ part|←→ change|Enter keep|Esc cancel|Space pause"
   :learning(_) => "↑↓ lesson|Enter learn|Esc cancel"
+  :picking(_)  => "↑↓ move|m mark an end|Enter save|Esc cancel"
 }
 
 fn hint_line(mode: Mode) -> List<Run> {
@@ -62,12 +61,26 @@ fn show_scarf(app: App) {
     (edit frame) => scenery.draw_knitters(edit frame, app.circle, app.seat),
   )
   ui.canvas(height: :fixed(1), (edit frame) => fabric.draw_needle(edit frame, scarf.on_needle()))
-  ui.canvas((edit frame) => fabric.draw_rows(edit frame, scarf, scarf.newest()))
+  ui.canvas((edit frame) => if app.mode is :picking(picked) {
+    fabric.draw_stretch(edit frame, scarf, picked)
+  } else {
+    fabric.draw_rows(edit frame, scarf, scarf.newest())
+  })
 }
 
-fn status(app: App) -> Text {
-  pace = if app.is_paused { "paused" } else { app.pace.name }
-  "Row {app.circle.scarf.newest()}, {app.circle.scarf.on_needle().size} wide, {pace}"
+fn show_status(edit app: App) {
+  if not app.notice.is_empty() {
+    ui.label(app.notice, style: Style { color: :yellow, bold: true })
+    if ui.after(app.notice, notice_time) { app.notice.clear() }
+    return
+  }
+
+  scarf = app.circle.scarf
+  pace = if app.is_knitting() { app.pace.name } else { "paused" }
+  ui.row(gap: 2, () => {
+    ui.label("Row {scarf.newest()}, {scarf.on_needle().size} wide, {pace}", width: :fit)
+    ui.label(panel.news(app.circle), style: Style { dim: true }, align: :right, width: :fill)
+  })
 }
 
 fn tending_keys(edit app: App) {
@@ -83,6 +96,7 @@ fn tending_keys(edit app: App) {
   if ui.is_pressed(:char('k')) { app.toggle_keeping() }
   if ui.is_pressed(:char('l')) { app.offer_lessons() }
   if ui.is_pressed(:char('u')) { app.undo() }
+  if ui.is_pressed(:char('s')) { app.start_picking() }
   if ui.is_pressed(:char('q')) { ui.quit() }
   for sheep in 0..flock_size {
     if ui.is_pressed(:char(Char(u8('1' + sheep)))) { app.circle.give_fleece(app.seat, sheep) }
@@ -102,6 +116,20 @@ fn learning_keys(edit app: App, selected: Lesson) {
   if ui.is_pressed(:up) { app.select_lesson(-1) }
   if ui.is_pressed(:down) { app.select_lesson(1) }
   if ui.is_pressed(:enter) { app.learn(selected) }
+  if ui.is_pressed(:escape) { app.go_back() }
+}
+
+fn picking_keys(edit app: App, picked: Stretch) {
+  if ui.is_pressed(:up) { app.move_end(1) }
+  if ui.is_pressed(:down) { app.move_end(-1) }
+  if ui.is_pressed(:page_up) { app.move_end(10) }
+  if ui.is_pressed(:page_down) { app.move_end(-10) }
+  if ui.is_pressed(:char('[')) { app.move_end(500) }
+  if ui.is_pressed(:char(']')) { app.move_end(-500) }
+  if ui.is_pressed(:home) { app.move_end(app.circle.scarf.newest()) }
+  if ui.is_pressed(:end) { app.move_end(-app.circle.scarf.newest()) }
+  if ui.is_pressed(:char('m')) { app.drop_anchor() }
+  if ui.is_pressed(:enter) { app.save(picked) }
   if ui.is_pressed(:escape) { app.go_back() }
 }
 

@@ -1,10 +1,16 @@
 // A Session runs the view with no terminal.
+import system { FakeDisk }
 import ./habit { Habit, Move }
+import ./instructions
+
+with Fs, Disk, FileInfo, FileControl = FakeDisk.new()
 
 const up = "\x1b[A"
 const down = "\x1b[B"
 const right = "\x1b[C"
 const left = "\x1b[D"
+const page_down = "\x1b[6~"
+const end = "\x1b[F"
 const escape = "\x1b"
 
 type Player { app: App, session: ui.Session }
@@ -129,6 +135,40 @@ test "a knitter keeps the scarf until she's asked again" {
   expect player.app.circle.holder == 0
 }
 
+test "the stretch that's picked is the one that's saved" {
+  var player = Player.new()
+  _ = player.press(".".repeat(60) + " s" + page_down + down + "m" + page_down.repeat(3) + up)
+  expect player.wait(1s).contains("Rows 20 to 49 (30 rows)") and player.screen().contains("20▶")
+  expect player.app.circle.scarf.newest() == 60
+
+  expect player.press("\r").contains("Saved as scarf-20-49.txt")
+  expect Fs.files["scarf-20-49.txt"] == instructions.write(player.app.circle.scarf, 20, 49).bytes
+  expect player.wait(9s).contains("Row 90,")
+}
+
+test "a stretch that's saved again gets a new file" {
+  Fs.files["scarf-1-3.txt"] = copy "my notes".bytes
+  var player = Player.new()
+  expect player.press("...s" + end + "\r").contains("Saved as scarf-1-3.2.txt")
+  expect player.press("s]\r").contains("Saved as scarf-1-3.3.txt")
+  expect Fs.files["scarf-1-3.txt"] == "my notes" and Fs.files.size == 3
+}
+
+test "a save that fails says why, and can be tried again" {
+  Fs.free_bytes = 0
+  var player = Player.new()
+  expect player.press("...s]\r").contains("Not saved") and Fs.files.is_empty()
+
+  Fs.free_bytes = 100_000
+  expect player.press("\r").contains("Saved as scarf-1-3.txt")
+}
+
+test "nothing is saved before the first row, or after Esc" {
+  var player = Player.new()
+  expect player.press("s").contains("Nothing has been knitted yet.")
+  expect player.press(".s" + escape).contains("Ada, 20 rows") and Fs.files.is_empty()
+}
+
 test "no keys break the screen or the scarf" (choices: List<u8>) {
   var player = Player.new()
   for choice in choices {
@@ -141,5 +181,5 @@ test "no keys break the screen or the scarf" (choices: List<u8>) {
 
 test "a screen of any size can be drawn" (columns: u8, rows: u8) {
   var player = Player.new(Int(columns), Int(rows))
-  _ = player.press("...")
+  _ = player.press("..." + each("", "a", "l", "s]"))
 }

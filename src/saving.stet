@@ -1,0 +1,23 @@
+// Saves instructions in the working folder.
+import io
+import ./instructions
+import ./scarf { Scarf }
+import ./stretch { Stretch }
+
+// Returns the name of the new file, which gets a number of its own if the usual one is taken.
+pub fn save(scarf: Scarf, stretch: Stretch) -> Text {
+  text = instructions.write(scarf, stretch.first(), stretch.last())
+  stem = "scarf-{stretch.first()}-{stretch.last()}"
+  var name = "{stem}.txt", attempt = 1
+  while not save_if_free(name, text) {
+    attempt += 1
+    name = "{stem}.{attempt}.txt"
+  }
+
+  name
+}
+
+fn save_if_free(name: Str, text: Str) -> Bool {
+  io.save_new("./{name}", text) catch io.Error { reason: :exists, .. } { return false }
+  true
+}
