@@ -15,7 +15,7 @@ pub table Pace | row_time: Duration {
   frantic      | 40ms
 }
 
-pub type Mode = tending | editing(Field) | learning(Lesson) | picking(Stretch)
+pub type Mode = tending | editing(Field) | learning(Lesson) | picking(Stretch) | reading_help
 
 // A knitter's ways as they were before a change.
 data Memory { seat: Seat, habits: List<Habit>, turn: Turn, cursor: Size }
@@ -160,6 +160,8 @@ pub fn App.learn(edit self, chosen: Lesson) {
   @cursor = 0
   @go_back()
 }
+
+pub fn App.open_help(edit self) { @mode = :reading_help }
 
 pub fn App.go_back(edit self) { @mode = :tending }
 

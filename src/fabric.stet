@@ -39,7 +39,7 @@ fn left_edge(frame: Frame, loops: Size) -> Int {
   middle - loops * zoom(frame) / 2
 }
 
-fn draw_loop(edit frame: Frame, column: Int, line: Int, knitted: Loop) {
+pub fn draw_loop(edit frame: Frame, column: Int, line: Int, knitted: Loop) {
   shape = texture(knitted.look)
   style = Style {
     color: tint(knitted.dye, shape.ink),

@@ -46,7 +46,7 @@ fn show_knitter(edit app: App) {
       :tending => show_habits(edit app)
       :editing(field) => show_editor(app, field)
       :learning(selected) => show_lessons(selected)
-      :picking(_) => {}
+      :picking(_) | :reading_help => {}
     }
   })
 }

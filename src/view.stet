@@ -3,6 +3,7 @@ import extra/term_ui as ui
 import extra/tui { Run, Style }
 import ./app { App, Mode }
 import ./fabric
+import ./help
 import ./lesson { Lesson }
 import ./panel
 import ./scenery
@@ -16,10 +17,14 @@ const notice_time = 8s
 pub fn show(edit app: App) {
   if app.is_knitting() and ui.every("row", app.pace.row_time) { app.knit_row() }
 
-  ui.row(height: :fill, () => {
-    ui.column(width: :fill, () => show_scarf(app))
-    ui.column(width: :fixed(panel.width), () => panel.show(edit app))
-  })
+  if app.mode is :reading_help {
+    help.show()
+  } else {
+    ui.row(height: :fill, () => {
+      ui.column(width: :fill, () => show_scarf(app))
+      ui.column(width: :fixed(panel.width), () => panel.show(edit app))
+    })
+  }
 
   show_status(edit app)
 
@@ -30,6 +35,7 @@ pub fn show(edit app: App) {
     :editing(_) => editing_keys(edit app)
     :learning(selected) => learning_keys(edit app, selected)
     :picking(picked) => picking_keys(edit app, picked)
+    :reading_help => help_keys(edit app)
   }
 
   if app.mode is not :picking(_) { pace_keys(edit app) }
@@ -37,10 +43,11 @@ pub fn show(edit app: App) {
 
 // Each hint is a key and what it does.
 table hints(mode: Mode) -> Str {
-  :tending     => "←→ knitter|↑↓ habit|Enter edit|a add|l lesson|s save|q quit"
-  :editing(_)  => "↑↓ part|←→ change|Enter keep|Esc cancel|Space pause"
-  :learning(_) => "↑↓ lesson|Enter learn|Esc cancel"
-  :picking(_)  => "↑↓ move|m mark an end|Enter save|Esc cancel"
+  :tending      => "←→ knitter|↑↓ habit|Enter edit|a add|l lesson|s save|? help|q quit"
+  :editing(_)   => "↑↓ part|←→ change|Enter keep|Esc cancel|Space pause"
+  :learning(_)  => "↑↓ lesson|Enter learn|Esc cancel"
+  :picking(_)   => "↑↓ move|m mark an end|Enter save|Esc cancel"
+  :reading_help => "Esc back"
 }
 
 fn hint_line(mode: Mode) -> List<Run> {
@@ -97,6 +104,7 @@ fn tending_keys(edit app: App) {
   if ui.is_pressed(:char('l')) { app.offer_lessons() }
   if ui.is_pressed(:char('u')) { app.undo() }
   if ui.is_pressed(:char('s')) { app.start_picking() }
+  if ui.is_pressed(:char('?')) { app.open_help() }
   if ui.is_pressed(:char('q')) { ui.quit() }
   for sheep in 0..flock_size {
     if ui.is_pressed(:char(Char(u8('1' + sheep)))) { app.circle.give_fleece(app.seat, sheep) }
@@ -131,6 +139,11 @@ fn picking_keys(edit app: App, picked: Stretch) {
   if ui.is_pressed(:char('m')) { app.drop_anchor() }
   if ui.is_pressed(:enter) { app.save(picked) }
   if ui.is_pressed(:escape) { app.go_back() }
+}
+
+fn help_keys(edit app: App) {
+  if ui.is_pressed(:escape) or ui.is_pressed(:char('?')) { app.go_back() }
+  if ui.is_pressed(:char('q')) { ui.quit() }
 }
 
 fn pace_keys(edit app: App) {

@@ -169,6 +169,15 @@ test "nothing is saved before the first row, or after Esc" {
   expect player.press(".s" + escape).contains("Ada, 20 rows") and Fs.files.is_empty()
 }
 
+test "the help and the hints fit a small terminal" {
+  var player = Player.new()
+  expect player.screen().contains("? help  q quit")
+
+  page = player.press("?")
+  expect page.contains("q      quit") and page.contains("a bobble") and not page.contains("…")
+  expect player.press(escape).contains("Ada, 20 rows")
+}
+
 test "no keys break the screen or the scarf" (choices: List<u8>) {
   var player = Player.new()
   for choice in choices {
@@ -181,5 +190,5 @@ test "no keys break the screen or the scarf" (choices: List<u8>) {
 
 test "a screen of any size can be drawn" (columns: u8, rows: u8) {
   var player = Player.new(Int(columns), Int(rows))
-  _ = player.press("..." + each("", "a", "l", "s]"))
+  _ = player.press("..." + each("", "a", "l", "s]", "?"))
 }

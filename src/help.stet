@@ -1,0 +1,43 @@
+// The page that lists every key, and says how to read the scarf.
+import extra/term_ui as ui
+import extra/tui { Frame, Style }
+import ./fabric
+import ./habit { narrow_below, wide_above }
+import ./scarf { max_width }
+import ./stitch { Look, Loop }
+import ./words
+
+const keys = """
+  ← →    choose a knitter            l      teach her a lesson
+  ↑ ↓    choose a habit              < >    shorten or lengthen her turn
+  Enter  edit it                     k      have her keep the scarf, or not
+  a x    add or remove a habit       1-6    shear that sheep for her
+  [ ]    try it earlier or later     u      undo a change of habits or turn
+  Space  pause                       s      save a stretch as instructions
+  . + -  one row, faster, slower     q      quit
+  """
+
+const legend_columns = 4
+const legend_width = 18
+
+pub fn show() {
+  ui.panel("The Endless Valley Scarf", height: :fill, gap: 1, padding: (1, 0), () => {
+    ui.text(
+      "The knitters take turns. Each works along the row below from left to right, and makes every "
+        + "stitch by the first of her habits that matches. If none does, she knits. "
+        + "\"After\" looks one stitch to the left in the row below, and \"before\" one to the right. "
+        + "Narrow is under {narrow_below} stitches, wide is over {wide_above}, "
+        + "and a needle holds {max_width}."
+    )
+    ui.text(keys)
+    ui.canvas(height: :fixed(2), (edit frame) => draw_legend(edit frame))
+  })
+}
+
+fn draw_legend(edit frame: Frame) {
+  for at, look in Look.all {
+    (column, line) = (at % legend_columns * legend_width, at / legend_columns)
+    fabric.draw_loop(edit frame, column, line, Loop { look, dye: :teal })
+    frame.put(column + 3, line, words.noun(:look(look)), Style {})
+  }
+}
