@@ -73,3 +73,18 @@ test "left alone, the village goes on using every color and changing the width" 
 
   expect widths.size >= 6 and dyes.size >= 9
 }
+
+test "the sheep's colors change the pattern, so one round isn't like the next" {
+  var circle = village.gather(1), rounds = Set<Text>()
+  for _ in 0..20 {
+    var round = ""
+    for _ in 0..circle.knitters.sum(knitter => knitter.turn) {
+      circle.knit_row()
+      round.add(circle.scarf.on_needle().map(mark).join(""))
+    }
+
+    _ = rounds.add(round)
+  }
+
+  expect rounds.size >= 6
+}
