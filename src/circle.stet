@@ -10,7 +10,7 @@ pub const circle_size = 4
 pub type Seat = Int where 0 <= it < circle_size
 
 // How many rows a knitter works before she passes the scarf on.
-pub type Turn = Int where it >= 1
+pub type Turn = Size where it >= 1
 
 pub data Knitter { name: Text, basket: Basket, habits: List<Habit>, turn: Turn }
 
@@ -22,7 +22,7 @@ pub type Circle {
   pub readonly valley: Valley,
   // Who has the scarf, and how many rows of her turn she has knitted.
   pub readonly holder: Seat = 0,
-  pub readonly rows_done: Int = 0,
+  pub readonly rows_done: Size = 0,
   pub readonly news: News? = none,
 }
   // A row that's been knitted never changes, and is never lost.

@@ -1,6 +1,10 @@
 // scarf [--seed N]
 //
 // Knits a scarf on the terminal until the user quits.
+
+// A panic would lose the scarf, so every index and sum has to be proved safe.
+must only panic explicitly
+
 import cli
 import io
 import screen_io { ScreenIo }

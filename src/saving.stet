@@ -6,6 +6,8 @@ import ./stretch { Stretch }
 
 // Returns the name of the new file, which gets a number of its own if the usual one is taken.
 pub fn save(scarf: Scarf, stretch: Stretch) -> Text {
+  if stretch.last() > scarf.newest() { panic("a stretch is picked from the scarf's own rows") }
+
   text = instructions.write(scarf, stretch.first(), stretch.last())
   stem = "scarf-{stretch.first()}-{stretch.last()}"
   var name = "{stem}.txt", attempt = 1

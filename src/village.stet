@@ -7,6 +7,8 @@ import ./yarn { Ball, Dye, Length }
 const cast_on_width = 29
 
 fn knitter(name: Str, deep: Dye, pale: Dye, length: Length, lesson: Lesson) -> Knitter {
+  require deep.shade is :deep, pale.shade is :pale
+
   basket = Basket.new(Ball { dye: deep, length }, Ball { dye: pale, length })
   Knitter { name, basket, habits: lesson.habits(), turn: lesson.turn }
 }
