@@ -1,9 +1,10 @@
 // These tests run the real main on a fake terminal. Time is simulated, so waiting takes no time.
 import sockets { FakeSignals }
-import system { FakeEnv, FakeLog, FakeStdin, FakeStdout }
+import system { FakeDisk, FakeEnv, FakeLog, FakeStdin, FakeStdout }
 import unix { FakeTerminal }
 
 with Env = FakeEnv.new(),
+  Fs, Disk, FileInfo, FileControl = FakeDisk.new(),
   Log = FakeLog.new(),
   Signals = FakeSignals.new(),
   Stdin = FakeStdin { input: [], stays_open: true },
@@ -17,6 +18,18 @@ test "q quits, and the terminal is put back" {
   Stdin.after(2s, "q")
   expect main() == 0 and Terminal.mode is :normal
   expect Stdout.out.contains("brisk")
+}
+
+test "the same seed knits the same scarf, and another seed changes its colors" {
+  run_as_written()
+  for seed in ["1", "1", "2"] {
+    Env.arguments = ["--seed", seed]
+    Stdin.after(100ms, ".".repeat(200) + "s]\rq")
+    expect main() == 0
+  }
+
+  expect Fs.files["scarf-1-200.txt"] == Fs.files["scarf-1-200.2.txt"]
+  expect Fs.files["scarf-1-200.txt"] != Fs.files["scarf-1-200.3.txt"]
 }
 
 test "Ctrl-C isn't a success" {
