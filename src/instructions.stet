@@ -8,7 +8,7 @@ import ./yarn { Dye }
 table Term | short: Str | meaning: Str {
   k        | "k"        | "knit"
   p        | "p"        | "purl"
-  yo       | "yo"       | "yarn over (at either end of a row, make a backward loop)"
+  yo       | "yo"       | "yarn over (make a backward loop at an edge, or after another yo)"
   kfb      | "kfb"      | "knit into the front and the back of one stitch"
   pfb      | "pfb"      | "purl into the front and the back of one stitch"
   kyok     | "kyok"     | "knit, yarn over and knit, all into one stitch"
