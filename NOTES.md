@@ -13,3 +13,15 @@
 5. A row that's been knitted never changes, and is never lost while the program runs.
 6. Every stitch is made from yarn that its knitter holds, and each new ball comes from a sheep.
 7. Saving never overwrites a file.
+
+## Other rules
+- Habits read the row below from left to right as it's shown, on every row. "Above" is the next stitch to be worked, "after" is the one on its left, and "before" the one on its right. Past an edge, only "anything" matches.
+- A habit can also ask for a place in the row, a row of the knitter's turn, or a width. Narrow is under 24 stitches, and wide is over 30. "Every 4th stitch" and the like are counted from the middle.
+- Each knitter holds a deep yarn and a pale one, and a habit says which to use.
+- When a ball runs out, the woolliest sheep with another color of that shade is shorn. It always has some wool, so nobody waits. What was left of the old ball is dropped.
+- Editing a habit or teaching a lesson hands that knitter the scarf, and starts her turn afresh. Undo doesn't unravel what she has knitted.
+- A new habit goes before the selected one.
+- The knitters wait while a stretch is being picked.
+- Instructions are for knitting flat. They number their rows from 1 and start on the right side, wherever the stretch starts.
+- If a file's name is taken, the new one gets a number, as in `scarf-1-3.2.txt`.
+- The scarf and the habits last until the program ends, and only saved instructions outlive it. Every row is kept in memory: knitting and saving 150,000 rows, which is half a day at the usual pace, took about 80 MB.
