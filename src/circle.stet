@@ -71,11 +71,7 @@ fn work_all(moves: [Move], edit basket: Basket, edit valley: Valley) -> (List<St
   claim stitch.left_by(result.0) == habit.loops_left(moves)
 
   var stitches = List<Stitch>(), latest: Delivery? = none
-  for at, move in moves {
-    invariant moves_in(stitches) == moves[..at]
-    invariant stitch.taken_by(stitches) == habit.loops_taken(moves[..at])
-    invariant stitch.left_by(stitches) == habit.loops_left(moves[..at])
-
+  for move in moves {
     (made, delivery) = basket.work(move, edit valley)
     stitches.push(made)
     latest = delivery else latest

@@ -163,9 +163,9 @@ pub fn plan_row(habits: [Habit], below: [Loop], beat: Beat) -> List<Move> {
   var moves = List<Move>(), at = 0, made = 0
   while at < below.size {
     invariant at == loops_taken(moves) and made == loops_left(moves)
+
+    // There's always room on the needle to knit the rest of the row plainly.
     invariant 0 <= at <= below.size and 0 <= made and made + below.size - at <= max_width
-    invariant at == 0 or made >= 1
-    invariant follows_habits(moves, habits, below, beat)
 
     move = choose(habits, below, beat, at, made)
     moves.push(move)

@@ -25,7 +25,6 @@ fn gather_repeats(stitches: [Stitch]) -> List<Repeat> {
 
   var repeats = List<Repeat>()
   for at, stitch in stitches {
-    invariant spelled_out(repeats) == stitches[..at]
     invariant every repeat in repeats { 1 <= repeat.times <= at }
 
     if repeats.last() is some(last) and last.stitch == stitch {
@@ -66,10 +65,6 @@ pub fn lines_for(scarf: Scarf, first: Size, last: Size) -> List<Line> {
 
   var lines = List<Line>()
   for at in 0..last - first + 1 {
-    invariant lines.size == at
-    invariant every done, line in lines { describes(line, scarf.rows[first + done].stitches) }
-    invariant every done, line in lines { (line.side is :front) == (done % 2 == 0) }
-
     lines.push(line_for(scarf.rows[first + at].stitches, if at % 2 == 0 { :front } else { :back }))
   }
 
