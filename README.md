@@ -34,12 +34,12 @@ A stretch is saved in the current folder, under a name such as `scarf-1-3.txt`. 
 
 ## What's proved
 
-- Each stitch is chosen by the first of its knitter's habits that matches, or is a plain knit if none does. What each condition matches is only tested.
+- Each stitch is chosen by the first of its knitter's habits that matches, or is a plain knit if none does. How the row below looks to a habit, and what each condition matches, are only tested.
 - Every row uses exactly the stitches that the row before it left.
 - Whatever the habits, choosing a row's stitches comes to an end, and the scarf stays from 1 to 40 stitches wide.
 - Nothing that the circle does changes or drops a row that's been knitted.
 - The lines that instructions are written from have exactly the stretch's stitches, in knitting order, with the same counts. Putting them into words is only tested, by a separate reader that knits from the text and compares the fabric.
-- A stitch takes its color from the ball that's used, and shortens it by a length for each loop. A ball is replaced by a sheep's fleece when it's too short for a stitch. Which sheep is shorn, and where it wanders, are only tested.
+- Making one stitch from a ball gives it that ball's color, and uses a length of yarn for each loop. A ball that's too short is first replaced by a sheep's fleece. That whole rows are made this way, and which sheep is shorn, are only tested.
 - The only thing that's done to files is to create a new one, so none is overwritten.
 - No index or sum in the program's own code can crash it, short of a count that passes 2^56. A few assumptions, such as that a shorn sheep has another plant to go to, are checked at run time.
 
