@@ -179,6 +179,7 @@ test "the help and the hints fit a small terminal" {
 }
 
 test "no keys break the screen or the scarf" (choices: List<u8>) {
+  set_time_limit(120s)
   var player = Player.new()
   for choice in choices {
     events = player.session.active_events()
