@@ -1,7 +1,8 @@
-// A reader knits from the text alone, knowing only what the abbreviations mean, and has to end up
-// with the same fabric as the scarf.
+// Two readers knit from the text alone, and have to end up with the same fabric as the scarf. One
+// knows the abbreviations by heart. The other is a novice, who looks each one up in the text.
 import ./habit { Habit, Move }
 import ./circle { Circle }
+import ./novice { Face, Lean, Needles, Shape }
 import ./scarf { Row, Width }
 import ./stitch { Look, Loop, Stitch, loops_of }
 import ./village
@@ -57,20 +58,22 @@ fn single_steps(steps: Str) -> List<Text> {
   done
 }
 
-// Returns the loops that each row leaves, from left to right.
-fn follow(text: Str) -> List<List<Loop>> {
-  var on_needle = number(between(text, "Cast on ", " ")), rows = List<List<Loop>>()
+// What each of the readers has on her needle after a row, from left to right.
+data Knitted { loops: List<Loop>, shapes: List<Shape> }
+
+fn follow(text: Str) -> List<Knitted> {
+  var on_needle = number(between(text, "Cast on ", " ")), rows = List<Knitted>()
   for line in text.lines().filter(line => line.starts_with("Row ")) {
     is_front = rows.size % 2 == 0
     expect line.starts_with("Row {rows.size + 1} ({if is_front { "RS" } else { "WS" }}): ")
 
-    var used = 0, loops = List<Loop>()
+    var used = 0, loops = List<Loop>(), needles = Needles { width: on_needle, is_front }
     for color in between(line, ": ", ". [").split_text("; ") {
       (name, steps) = color.trim_prefix("in ").cut_text(", ")
       dye = Dye.from_name(name) else panic("{name} isn't a color")
       expect between(text, "Yarn: ", "\n").contains(name)
       for word in single_steps(steps else panic("nothing is knitted in {name}")) {
-        expect text.contains("\n  {word} ")
+        needles.follow(between(text, "\n  {word} ", "\n").trim())
         (takes, looks) = meaning_of(word, is_front)
         used += takes
         for look in looks { loops.push(Loop { look, dye }) }
@@ -79,16 +82,49 @@ fn follow(text: Str) -> List<List<Loop>> {
 
     expect used == on_needle and line.ends_with("[uses {used}, leaves {loops.size}]")
     on_needle = loops.size
-    rows.push(if is_front { loops.reversed() } else { loops })
+    if is_front { loops.reverse() }
+    rows.push(Knitted { loops, shapes: needles.finish() })
   }
 
   expect number(between(text, "Bind off ", " ")) == on_needle
   rows
 }
 
+fn shape(face: Face, through: [Int], lean: Lean = :upright) -> Shape {
+  Shape { face, through: copy through, lean }
+}
+
+// How each stitch has to come out in wool, if the first loop that it takes is at `at`. The join
+// beside a gap leans away from it, and a cable's strand runs over the top.
+fn in_wool(kind: Kind, at: Int) -> List<Shape> {
+  match kind {
+    :knit => [shape(:knit, [at])]
+    :purl => [shape(:purl, [at])]
+    :bobble => [shape(:bobble, [at])]
+    :make_two => [shape(:knit, [at]), shape(:knit, [at])]
+    :make_three => [shape(:knit, [at]), shape(:hole, []), shape(:knit, [at])]
+    :join_two => [shape(:knit, [at, at + 1], :right)]
+    :join_three => [shape(:knit, [at, at + 1, at + 2], :right)]
+    :gap_left => [shape(:hole, []), shape(:knit, [at, at + 1], :right)]
+    :gap_right => [shape(:knit, [at, at + 1], :left), shape(:hole, [])]
+    :cross_left => [shape(:knit, [at + 1], :left), shape(:purl, [at])]
+    :cross_right => [shape(:purl, [at + 1]), shape(:knit, [at], :right)]
+    :cross_pair => [shape(:knit, [at + 1]), shape(:knit, [at], :right)]
+  }
+}
+
+fn fabric_of(row: Row) -> Knitted {
+  var shapes = List<Shape>(), at = 0
+  for made in row.stitches {
+    shapes.append(in_wool(made.kind, at))
+    at += made.kind.takes
+  }
+
+  Knitted { loops: loops_of(row.stitches), shapes }
+}
+
 fn expect_same_fabric(scarf: Scarf, first: Size, last: Size) {
-  expect follow(write(scarf, first, last))
-    == scarf.rows[first..last + 1].map(row => loops_of(row.stitches))
+  expect follow(write(scarf, first, last)) == scarf.rows[first..last + 1].map(fabric_of)
 }
 
 test "a short stretch reads like a knitting pattern" {
