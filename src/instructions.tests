@@ -63,6 +63,7 @@ data Knitted { loops: List<Loop>, shapes: List<Shape> }
 
 fn follow(text: Str) -> List<Knitted> {
   var on_needle = number(between(text, "Cast on ", " ")), rows = List<Knitted>()
+  var colors_used = Set<Text>(), words_used = Set<Text>()
   for line in text.lines().filter(line => line.starts_with("Row ")) {
     is_front = rows.size % 2 == 0
     expect line.starts_with("Row {rows.size + 1} ({if is_front { "RS" } else { "WS" }}): ")
@@ -71,8 +72,9 @@ fn follow(text: Str) -> List<Knitted> {
     for color in between(line, ": ", ". [").split_text("; ") {
       (name, steps) = color.trim_prefix("in ").cut_text(", ")
       dye = Dye.from_name(name) else panic("{name} isn't a color")
-      expect between(text, "Yarn: ", "\n").contains(name)
+      _ = colors_used.add(name)
       for word in single_steps(steps else panic("nothing is knitted in {name}")) {
+        _ = words_used.add(word)
         needles.follow(between(text, "\n  {word} ", "\n").trim())
         (takes, looks) = meaning_of(word, is_front)
         used += takes
@@ -87,6 +89,12 @@ fn follow(text: Str) -> List<Knitted> {
   }
 
   expect number(between(text, "Bind off ", " ")) == on_needle
+
+  // She was told to buy just the yarns that she needed, and to learn just the words.
+  expect between(text, "Yarn: ", "\n").split_text(", ").map(name => "{name}").sorted()
+    == colors_used.keys().sorted()
+  explained = text.lines().filter(line => line.starts_with("  "))
+  expect explained.map(line => "{line.trim().cut(' ').0}").sorted() == words_used.keys().sorted()
   rows
 }
 
@@ -124,7 +132,9 @@ fn fabric_of(row: Row) -> Knitted {
 }
 
 fn expect_same_fabric(scarf: Scarf, first: Size, last: Size) {
-  expect follow(write(scarf, first, last)) == scarf.rows[first..last + 1].map(fabric_of)
+  text = write(scarf, first, last)
+  expect text.starts_with("The Endless Valley Scarf, rows {first} to {last}\n")
+  expect follow(text) == scarf.rows[first..last + 1].map(fabric_of)
 }
 
 test "a short stretch reads like a knitting pattern" {
@@ -145,10 +155,50 @@ test "a short stretch reads like a knitting pattern" {
   expect not write(scarf, 1, 2).contains("cable")
 }
 
+test "a sampler of every stitch is written out in full" {
+  var scarf = Scarf.cast_on(20, :teal)
+  scarf.add(Row { stitches: List.filled(20, Stitch { kind: :purl, dye: :pink }) })
+  scarf.add(Row { stitches: Kind.all.map(kind => Stitch { kind, dye: :blue }) })
+  scarf.add(Row { stitches: Kind.all.map(kind => Stitch { kind, dye: :cream }) })
+  expect write(scarf, 2, 3) == """
+    The Endless Valley Scarf, rows 2 to 3
+
+    Yarn: blue, cream
+    Knit flat, and turn after each row. RS is the right side, and WS the wrong side.
+    Carry an idle color loosely along the wrong side, or cut it and join it again.
+    Each row ends with how many stitches it uses, and how many it leaves.
+
+      k     knit
+      p     purl
+      yo    yarn over (make a backward loop at an edge, or after another yo)
+      kfb   knit into the front and the back of one stitch
+      pfb   purl into the front and the back of one stitch
+      kyok  knit, yarn over and knit, all into one stitch
+      pyop  purl, yarn over and purl, all into one stitch
+      k2tog knit two together
+      p2tog purl two together
+      k3tog knit three together
+      p3tog purl three together
+      ssk   slip two knitwise, and knit them together through the back
+      ssp   slip two knitwise, and purl them together through the back
+      MB    make a bobble of three stitches in one, and push it to the right side
+      LPC   hold one on a cable needle in front, p1, then knit the held one
+      RPC   hold one on a cable needle behind, k1, then purl the held one
+      RC    hold one on a cable needle behind, k1, then knit the held one
+      RCp   hold one on a cable needle behind, p1, then purl the held one
+
+    Cast on 20 stitches.
+    Row 1 (RS): in blue, RC, RPC, LPC, yo, ssk, k2tog, yo, k3tog, k2tog, kyok, kfb, MB, p1, k1. [uses 20, leaves 20]
+    Row 2 (WS): in cream, p1, k1, MB, pfb, pyop, p2tog, p3tog, yo, p2tog, ssp, yo, LPC, RPC, RCp. [uses 20, leaves 20]
+    Bind off 20 stitches.
+
+    """
+}
+
 test "every kind of stitch can be followed on both sides" {
   var knitters = copy village.gather(1).knitters
   knitters[0].habits = [Habit { move: Move { kind: each(Kind.all) } }]
-  var circle = Circle.new(knitters, 10, 1)
+  var circle = Circle.new(knitters, each(1, 2, 3, 10, 39, 40), 1)
   for _ in 0..2 { circle.knit_row() }
   expect_same_fabric(circle.scarf, 1, 2)
 }
