@@ -5,6 +5,7 @@ import ./habit { Habit, Move }
 import ./lesson { Lesson }
 import ./saving
 import ./stretch { RowNumber, Stretch }
+import ./valley { SheepId }
 import ./village
 
 pub table Pace | row_time: Duration {
@@ -28,7 +29,7 @@ const new_habit = Habit {
 }
 
 pub type App {
-  pub circle: Circle,
+  pub readonly circle: Circle,
   pub readonly mode: Mode = :tending,
   pub readonly pace: Pace = :steady,
   pub is_paused: Bool = false,
@@ -41,6 +42,9 @@ pub type App {
   pub notice: Text = "",
   past: List<Memory> = [],
 }
+  // Nothing that the user does changes or loses a row, and only knitting adds one.
+  claim every method { @circle.scarf.rows.starts_with(old @circle.scarf.rows) }
+  claim every method except [knit_row] { @circle.scarf.rows == old @circle.scarf.rows }
 
 pub fn App.new(seed: Int) -> App { App { circle: village.gather(seed) } }
 
@@ -60,6 +64,9 @@ pub fn App.select_neighbor(edit self, step: Step) {
   @seat = (@seat + step).floor_mod(circle_size)
   @cursor = 0
 }
+
+// Shears this sheep for the selected knitter.
+pub fn App.give_fleece(edit self, sheep: SheepId) { @circle.give_fleece(@seat, sheep) }
 
 fn App.memory(self) -> Memory {
   Memory { seat: @seat, habits: @knitter().habits, turn: @knitter().turn, cursor: @cursor }

@@ -28,6 +28,9 @@ const time_to_stop = 5s
 
 // Takes over the terminal, runs the view until it ends, and then puts the terminal back.
 fn run_on_screen(edit app: App) -> ui.Ending {
+  // The event loop keeps every row too.
+  claim app.circle.scarf.rows.starts_with(old app.circle.scarf.rows)
+
   (ending, received) = terminal.full_screen(time_to_stop, screen => with ScreenIo = screen.io() {
     // `ui.run` would copy the whole scarf for each event, and the scarf grows forever.
     ui.run_without_undo(

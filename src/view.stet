@@ -15,6 +15,9 @@ const notice_time = 8s
 // This runs again after every key or timer, so change the state only inside a handler, such as
 // `if ui.is_pressed(…)` or `if ui.every(…)`.
 pub fn show(edit app: App) {
+  // No key or timer changes or loses a row.
+  claim app.circle.scarf.rows.starts_with(old app.circle.scarf.rows)
+
   if app.is_knitting() and ui.every("row", app.pace.row_time) { app.knit_row() }
 
   if app.mode is :reading_help {
@@ -107,7 +110,7 @@ fn tending_keys(edit app: App) {
   if ui.is_pressed(:char('?')) { app.open_help() }
   if ui.is_pressed(:char('q')) { ui.quit() }
   for sheep in 0..flock_size {
-    if ui.is_pressed(:char(Char(u8('1' + sheep)))) { app.circle.give_fleece(app.seat, sheep) }
+    if ui.is_pressed(:char(Char(u8('1' + sheep)))) { app.give_fleece(sheep) }
   }
 }
 
