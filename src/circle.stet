@@ -35,6 +35,9 @@ pub fn Circle.new(take knitters: [Knitter; circle_size], width: Width, seed: Int
 
 // The turn may have been shortened to less than she has already knitted.
 pub fn Circle.beat(self) -> Beat {
+  claim result.row == @rows_done + 1
+  claim result.is_last == (@knitters[@holder].turn - @rows_done <= 1)
+
   Beat { row: @rows_done + 1, is_last: @rows_done + 1 >= @knitters[@holder].turn }
 }
 
@@ -52,6 +55,11 @@ pub fn Circle.knit_row(edit self, keeps: Bool = false) {
     (old @scarf).on_needle(),
     (old self).beat(),
   )
+
+  // She knits her whole turn, and then it's her neighbor's.
+  spec is_over = old @rows_done + 1 >= (old @knitters)[old @holder].turn
+  claim @rows_done == if is_over { 0 } else { old @rows_done + 1 }
+  claim @holder == if is_over and not keeps { (old @holder + 1) % 4 } else { old @holder }
 
   beat = @beat()
   moves = plan_row(@knitters[@holder].habits, @scarf.on_needle(), beat)

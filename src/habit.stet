@@ -93,6 +93,8 @@ fn Span.includes(self, width: Size) -> Bool {
 // new ones. A stitch that needs more loops than are left doesn't match, and nor does one that
 // leaves no room on the needle for the rest of the row.
 fn Habit.matches(self, below: [Loop], beat: Beat, at: Size, made: Size) -> Bool {
+  claim result == applies(self, below, beat, at, made)
+
   kind = @move.kind
   rest = below.size - at - kind.takes
   rest >= 0
@@ -105,6 +107,59 @@ fn Habit.matches(self, below: [Loop], beat: Beat, at: Size, made: Size) -> Bool 
     and @span.includes(below.size)
 }
 
+// What a habit asks for, in the words of NOTES.md. These share nothing with the code above, and
+// spell out their numbers, so that one slip can't change both.
+spec fn is_seen(cue: Cue, below: [Loop], at: Int) -> Bool {
+  is_inside = 0 <= at < below.size
+  match cue {
+    :anything => true
+    :look(look) => is_inside and below[at].look == look
+    :shade(shade) => is_inside and below[at].dye.shade == shade
+    :dye(dye) => is_inside and below[at].dye == dye
+  }
+}
+
+// The stitch takes the loops from `first` to `last`.
+spec fn is_in_place(place: Place, first: Int, last: Int, width: Int) -> Bool {
+  middle = width / 2
+  match place {
+    :anywhere => true
+    :edges => first == 0 or last == width - 1
+    :left_edge => first == 0
+    :right_edge => last == width - 1
+    :middle => first == middle
+    :every_2nd => first % 2 == middle % 2
+    :every_4th => first % 4 == middle % 4
+    :every_8th => first % 8 == middle % 8
+  }
+}
+
+spec fn is_on_beat(rhythm: Rhythm, beat: Beat) -> Bool {
+  match rhythm {
+    :always => true
+    :first_row => beat.row == 1
+    :last_row => beat.is_last
+    :odd_rows => beat.row % 2 == 1
+    :even_rows => beat.row % 2 == 0
+    :every_4th => beat.row % 4 == 0
+    :every_8th => beat.row % 8 == 0
+  }
+}
+
+spec fn applies(habit: Habit, below: [Loop], beat: Beat, at: Int, made: Int) -> Bool {
+  last = at + habit.move.kind.takes - 1
+  on_needle = made + habit.move.kind.leaves + (below.size - 1 - last)
+  last < below.size
+    and on_needle <= 40
+    and is_seen(habit.after, below, at - 1)
+    and is_seen(habit.above, below, at)
+    and is_seen(habit.before, below, at + 1)
+    and is_in_place(habit.place, at, last, below.size)
+    and is_on_beat(habit.rhythm, beat)
+    and (habit.span is not :narrow or below.size < 24)
+    and (habit.span is not :wide or below.size > 30)
+}
+
 // `move` is that of the first habit that matches, or a plain knit stitch if none does.
 spec fn is_first_match(
   move: Move,
@@ -114,18 +169,14 @@ spec fn is_first_match(
   at: Int,
   made: Int,
 ) -> Bool {
-  if not (0 <= at <= max_width and 0 <= made <= max_width and below.size <= max_width) {
-    return false
-  }
-
-  if every habit in habits { not habit.matches(below, beat, at, made) } {
+  if every habit in habits { not applies(habit, below, beat, at, made) } {
     return move.kind is :knit and move.shade is :deep
   }
 
   any first in 0..habits.size {
     habits[first].move == move
-      and habits[first].matches(below, beat, at, made)
-      and every earlier in 0..first { not habits[earlier].matches(below, beat, at, made) }
+      and applies(habits[first], below, beat, at, made)
+      and every earlier in 0..first { not applies(habits[earlier], below, beat, at, made) }
   }
 }
 

@@ -1,5 +1,5 @@
 // The scarf, which only ever grows by a row that fits onto the one below.
-import ./stitch { Loop, Stitch, left_by, loops_of, taken_by }
+import ./stitch { Loop, Stitch, left_by, loops_from, loops_of, taken_by }
 import ./yarn { Dye }
 
 // How many loops a needle holds.
@@ -28,6 +28,7 @@ pub fn Scarf.newest(self) -> Int { @rows.size - 1 }
 // Returns the loops that the next row has to work.
 pub fn Scarf.on_needle(self) -> List<Loop> {
   claim result.size == left_by(@rows[@newest()].stitches)
+  claim result == loops_from(@rows[@rows.size - 1].stitches)
 
   loops_of(@rows[@newest()].stitches)
 }

@@ -54,9 +54,15 @@ pub spec fn taken_by(stitches: [Stitch]) -> Int { stitches.sum(stitch => stitch.
 // How many loops these stitches put on the needle.
 pub spec fn left_by(stitches: [Stitch]) -> Int { stitches.sum(stitch => stitch.kind.leaves) }
 
+// Each stitch's own loops, in its own color, and in order.
+pub spec fn loops_from(stitches: [Stitch]) -> [Loop] {
+  stitches.flat_map(stitch => stitch.kind.looks().map(look => Loop { look, dye: stitch.dye }))
+}
+
 // Returns what's on the needle after these stitches.
 pub fn loops_of(stitches: [Stitch]) -> List<Loop> {
   claim result.size == left_by(stitches)
+  claim result == loops_from(stitches)
 
   var loops = List<Loop>()
   for stitch in stitches {
