@@ -22,6 +22,10 @@ pub fn pasture_of(id: SheepId) -> Shade {
 pub type Valley { pub readonly flock: List<Sheep>, rng: random.Rng }
   claim @flock.size == flock_size
   claim every id in 0..flock_size { @flock[id].dye.shade == pasture_of(id) }
+  // No two sheep are alike, so one always has another color than a ball that has run out.
+  claim every id in 0..flock_size {
+    every other in 0..id { @flock[other].dye != @flock[id].dye }
+  }
 
 pub fn Valley.new(seed: Int) -> Valley {
   flock: List<Sheep> = [
@@ -46,6 +50,14 @@ pub fn Valley.graze(edit self) {
 // another color of the same shade.
 pub fn Valley.successor(self, spent: Dye) -> SheepId {
   claim pasture_of(result) == spent.shade
+  claim @flock[result].dye != spent
+  claim every sheep in @flock {
+    if sheep.dye.shade == spent.shade and sheep.dye != spent {
+      sheep.fleece <= @flock[result].fleece
+    }
+  }
+
+  claim never panics
 
   ids: [SheepId; 3] = if spent.shade is :deep { [0, 1, 2] } else { [3, 4, 5] }
   ids.max_by(id => (@flock[id].dye != spent, @flock[id].fleece)) else panic("there are three")
@@ -55,6 +67,8 @@ pub fn Valley.successor(self, spent: Dye) -> SheepId {
 pub fn Valley.shear(edit self, id: SheepId) -> Ball {
   claim result.dye == (old @flock)[id].dye and result.length == (old @flock)[id].fleece
   claim @flock[id].fleece == shortest_fleece
+  claim every other in 0..flock_size { other == id or @flock[other] == (old @flock)[other] }
+  claim never panics
 
   ball = Ball { dye: @flock[id].dye, length: @flock[id].fleece }
   free =
