@@ -45,6 +45,12 @@ pub type App {
   // Nothing that the user does changes or loses a row, and only knitting adds one.
   claim every method { @circle.scarf.rows.starts_with(old @circle.scarf.rows) }
   claim every method except [knit_row] { @circle.scarf.rows == old @circle.scarf.rows }
+  // Yarn comes only from the sheep, so undo and lessons leave every basket alone.
+  claim every method except [knit_row, give_fleece] {
+    every seat in 0..circle_size {
+      @circle.knitters[seat].basket == (old @circle).knitters[seat].basket
+    }
+  }
 
 pub fn App.new(seed: Int) -> App { App { circle: village.gather(seed) } }
 

@@ -1,9 +1,9 @@
 // The circle of knitters, who pass the scarf around and each knit a few rows of it.
-import ./basket { Basket, Delivery }
-import ./habit { Beat, Habit, Move, follows_habits, plan_row }
+import ./basket { Basket, Delivery, moves_in, uses_own_yarn }
+import ./habit { Beat, Habit, follows_habits, plan_row }
 import ./scarf { Row, Scarf, Width }
-import ./stitch { Stitch }
 import ./valley { SheepId, Valley }
+import ./yarn { Ball, Shade }
 
 pub const circle_size = 4
 
@@ -41,10 +41,6 @@ pub fn Circle.beat(self) -> Beat {
   Beat { row: @rows_done + 1, is_last: @rows_done + 1 >= @knitters[@holder].turn }
 }
 
-spec fn moves_in(stitches: [Stitch]) -> [Move] {
-  stitches.map(made => Move { kind: made.kind, shade: made.dye.shade })
-}
-
 // Has the holder knit one row. At the end of her turn she passes the scarf on, or if she `keeps`
 // it, starts another turn.
 pub fn Circle.knit_row(edit self, keeps: Bool = false) {
@@ -56,6 +52,17 @@ pub fn Circle.knit_row(edit self, keeps: Bool = false) {
     (old self).beat(),
   )
 
+  // She uses her own yarn, and then a sheep's. Nobody else's changes.
+  claim uses_own_yarn(
+    @scarf.rows[@scarf.newest()].stitches,
+    (old @knitters)[old @holder].basket,
+    old @valley,
+    @knitters[old @holder].basket,
+  )
+  claim every seat in 0..circle_size {
+    seat == old @holder or @knitters[seat].basket == (old @knitters)[seat].basket
+  }
+
   // She knits her whole turn, and then it's her neighbor's.
   spec is_over = old @rows_done + 1 >= (old @knitters)[old @holder].turn
   claim @rows_done == if is_over { 0 } else { old @rows_done + 1 }
@@ -63,29 +70,13 @@ pub fn Circle.knit_row(edit self, keeps: Bool = false) {
 
   beat = @beat()
   moves = plan_row(@knitters[@holder].habits, @scarf.on_needle(), beat)
-  (stitches, delivery) = work_all(moves, edit @knitters[@holder].basket, edit @valley)
+  (stitches, delivery) = @knitters[@holder].basket.work_all(moves, edit @valley)
   if delivery is some(latest) { @news = News { seat: @holder, delivery: latest } }
   @scarf.add(Row { stitches })
   @valley.graze()
 
   @rows_done = if beat.is_last { 0 } else { beat.row }
   if beat.is_last and not keeps { @holder = (@holder + 1) % circle_size }
-}
-
-// Returns the stitches, and the last ball that had to be fetched for them.
-fn work_all(moves: [Move], edit basket: Basket, edit valley: Valley) -> (List<Stitch>, Delivery?) {
-  claim moves_in(result.0) == moves
-  claim stitch.taken_by(result.0) == habit.loops_taken(moves)
-  claim stitch.left_by(result.0) == habit.loops_left(moves)
-
-  var stitches = List<Stitch>(), latest: Delivery? = none
-  for move in moves {
-    (made, delivery) = basket.work(move, edit valley)
-    stitches.push(made)
-    latest = delivery else latest
-  }
-
-  (stitches, latest)
 }
 
 // Has this knitter start a turn now.
@@ -96,5 +87,17 @@ pub fn Circle.hand_to(edit self, seat: Seat) {
 
 // Shears a sheep for this knitter, without waiting for her yarn to run out.
 pub fn Circle.give_fleece(edit self, seat: Seat, sheep: SheepId) {
+  spec wool = (old @valley).flock[sheep]
+  claim every at in 0..circle_size {
+    every shade: Shade {
+      @knitters[at].basket.ball(shade)
+        == if at == seat and shade == wool.dye.shade {
+          Ball { dye: wool.dye, length: wool.fleece }
+        } else {
+          (old @knitters)[at].basket.ball(shade)
+        }
+    }
+  }
+
   @news = News { seat, delivery: @knitters[seat].basket.refill(edit @valley, sheep) }
 }

@@ -1,3 +1,4 @@
+import ./habit { Move }
 import ./stitch { Kind }
 import ./yarn { Ball }
 
