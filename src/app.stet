@@ -37,11 +37,14 @@ pub type App {
   pub readonly is_kept: Bool = false,
   // The knitter who's being tended, and the position in her list of habits.
   pub readonly seat: Seat = 0,
-  pub cursor: Size = 0,
+  pub readonly cursor: Size = 0,
   // What became of the last attempt to save.
   pub notice: Text = "",
   past: List<Memory> = [],
 }
+  // The habit that's being edited exists, and so do the rows that are being picked.
+  claim if @mode is :editing(_) { @cursor < @circle.knitters[@seat].habits.size }
+  claim if @mode is :picking(picked) { picked.last() < @circle.scarf.rows.size }
   // Nothing that the user does changes or loses a row, and only knitting adds one.
   claim every method { @circle.scarf.rows.starts_with(old @circle.scarf.rows) }
   claim every method except [knit_row] { @circle.scarf.rows == old @circle.scarf.rows }
@@ -55,7 +58,13 @@ pub type App {
 pub fn App.new(seed: Int) -> App { App { circle: village.gather(seed) } }
 
 // A knitter keeps the scarf while her habit is being edited, so that each change shows at once.
-pub fn App.knit_row(edit self) { @circle.knit_row(keeps: @is_kept or @mode is :editing(_)) }
+pub fn App.knit_row(edit self) {
+  // The knitting never gets stuck.
+  claim terminates
+  claim @circle.scarf.rows.size == (old @circle).scarf.rows.size + 1
+
+  @circle.knit_row(keeps: @is_kept or @mode is :editing(_))
+}
 
 // The knitters wait while a stretch is being picked, so that it holds still.
 pub fn App.is_knitting(self) -> Bool { not @is_paused and @mode is not :picking(_) }
@@ -67,8 +76,13 @@ pub fn App.slow_down(edit self) { @pace = Pace.all.get(Int(@pace) - 1) else @pac
 pub fn App.knitter(self) -> read Knitter { @circle.knitters[@seat] }
 
 pub fn App.select_neighbor(edit self, step: Step) {
+  if @mode is not :tending { return }
   @seat = (@seat + step).floor_mod(circle_size)
   @cursor = 0
+}
+
+pub fn App.select_habit(edit self, at: Size) {
+  if @mode is :tending { @cursor = at }
 }
 
 // Shears this sheep for the selected knitter.
@@ -82,6 +96,7 @@ fn App.remember(edit self) { @past.push(@memory()) }
 
 // Takes back the last change to a knitter's habits. What she knitted by them stays.
 pub fn App.undo(edit self) {
+  if @mode is not :tending { return }
   Memory { seat, habits, turn, cursor } = @past.pop() else return
   @seat = seat
   @cursor = cursor
@@ -106,6 +121,8 @@ pub fn App.add_habit(edit self) {
 }
 
 fn App.open_editor(edit self) {
+  proved require @has_habit()
+
   @mode = :editing(:stitch)
   @circle.hand_to(@seat)
 }
@@ -116,8 +133,7 @@ pub fn App.select_field(edit self, step: Step) {
 
 pub fn App.change_field(edit self, step: Step) {
   :editing(field) = @mode else return
-  edit habit = @circle.knitters[@seat].habits.get(@cursor) else panic("a habit is being edited")
-  field.change(edit habit, step)
+  field.change(edit @circle.knitters[@seat].habits[@cursor], step)
 }
 
 pub fn App.keep_edit(edit self) {
@@ -126,12 +142,12 @@ pub fn App.keep_edit(edit self) {
 }
 
 pub fn App.cancel_edit(edit self) {
-  @undo()
   @go_back()
+  @undo()
 }
 
 pub fn App.remove_habit(edit self) {
-  if not @has_habit() { return }
+  if @mode is not :tending or not @has_habit() { return }
   @remember()
   _ = @circle.knitters[@seat].habits.remove(@cursor)
   if @cursor > 0 and not @has_habit() { @cursor -= 1 }
@@ -167,11 +183,11 @@ pub fn App.select_lesson(edit self, step: Step) {
 }
 
 pub fn App.learn(edit self, chosen: Lesson) {
+  @go_back()
   @remember()
   chosen.teach(edit @circle.knitters[@seat])
   @circle.hand_to(@seat)
   @cursor = 0
-  @go_back()
 }
 
 pub fn App.open_help(edit self) { @mode = :reading_help }
@@ -188,8 +204,7 @@ pub fn App.start_picking(edit self) {
 }
 
 pub fn App.move_end(edit self, rows: Int) {
-  newest = RowNumber.of(@circle.scarf.newest()) else panic("picking starts after the first row")
-  if @mode is :picking(picked) { @mode = :picking(picked.moved(rows, newest)) }
+  if @mode is :picking(picked) { @mode = :picking(picked.moved(rows, @circle.scarf.newest())) }
 }
 
 pub fn App.drop_anchor(edit self) {
@@ -199,7 +214,8 @@ pub fn App.drop_anchor(edit self) {
 }
 
 // After a failure the stretch is still picked, so that it can be tried again.
-pub fn App.save(edit self, picked: Stretch) {
+pub fn App.save(edit self) {
+  :picking(picked) = @mode else return
   name = saving.save(@circle.scarf, picked) catch e {
     @notice = "Not saved: {e}"
     return

@@ -44,7 +44,7 @@ fn show_knitter(edit app: App) {
     )
     match app.mode {
       :tending => show_habits(edit app)
-      :editing(field) => show_editor(app, field)
+      :editing(field) => show_editor(app.knitter().habits[app.cursor], field)
       :learning(selected) => show_lessons(selected)
       :picking(_) | :reading_help => {}
     }
@@ -67,14 +67,15 @@ fn show_habits(edit app: App) {
     return ui.text("She has no habits, so she just knits. Press a to add one.")
   }
 
-  app.cursor = ui.list("habits {app.seat}", habits.size, app.cursor, at => ui.row(gap: 1, () => {
+  selected = ui.list("habits {app.seat}", habits.size, app.cursor, at => ui.row(gap: 1, () => {
     ui.label("{at + 1}", width: :fit)
     ui.styled_text(sentence(habits[at]), width: :fill)
   }))
+
+  app.select_habit(selected)
 }
 
-fn show_editor(app: App, selected: Field) {
-  habit = app.knitter().habits.get(app.cursor) else panic("a habit is being edited")
+fn show_editor(habit: Habit, selected: Field) {
   ui.separator()
   for field in Field.all {
     value = field.value(habit)

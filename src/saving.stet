@@ -6,7 +6,7 @@ import ./stretch { Stretch }
 
 // Returns the name of the new file, which gets a number of its own if the usual one is taken.
 pub fn save(scarf: Scarf, stretch: Stretch) -> Text {
-  if stretch.last() > scarf.newest() { panic("a stretch is picked from the scarf's own rows") }
+  require stretch.last() <= scarf.newest()
 
   text = instructions.write(scarf, stretch.first(), stretch.last())
   stem = "scarf-{stretch.first()}-{stretch.last()}"

@@ -7,7 +7,6 @@ import ./help
 import ./lesson { Lesson }
 import ./panel
 import ./scenery
-import ./stretch { Stretch }
 import ./valley { flock_size }
 
 const notice_time = 8s
@@ -37,7 +36,7 @@ pub fn show(edit app: App) {
     :tending => tending_keys(edit app)
     :editing(_) => editing_keys(edit app)
     :learning(selected) => learning_keys(edit app, selected)
-    :picking(picked) => picking_keys(edit app, picked)
+    :picking(_) => picking_keys(edit app)
     :reading_help => help_keys(edit app)
   }
 
@@ -130,7 +129,7 @@ fn learning_keys(edit app: App, selected: Lesson) {
   if ui.is_pressed(:escape) { app.go_back() }
 }
 
-fn picking_keys(edit app: App, picked: Stretch) {
+fn picking_keys(edit app: App) {
   if ui.is_pressed(:up) { app.move_end(1) }
   if ui.is_pressed(:down) { app.move_end(-1) }
   if ui.is_pressed(:page_up) { app.move_end(10) }
@@ -140,7 +139,7 @@ fn picking_keys(edit app: App, picked: Stretch) {
   if ui.is_pressed(:home) { app.move_end(app.circle.scarf.newest()) }
   if ui.is_pressed(:end) { app.move_end(-app.circle.scarf.newest()) }
   if ui.is_pressed(:char('m')) { app.drop_anchor() }
-  if ui.is_pressed(:enter) { app.save(picked) }
+  if ui.is_pressed(:enter) { app.save() }
   if ui.is_pressed(:escape) { app.go_back() }
 }
 
