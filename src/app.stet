@@ -215,6 +215,12 @@ pub fn App.drop_anchor(edit self) {
 
 // After a failure the stretch is still picked, so that it can be tried again.
 pub fn App.save(edit self) {
+  claim before saving.save(scarf, stretch) {
+    scarf.rows == (old @circle).scarf.rows and old @mode == :picking(stretch)
+  }
+
+  claim @mode == old @mode or saving.save returned _
+
   :picking(picked) = @mode else return
   name = saving.save(@circle.scarf, picked) catch e {
     @notice = "Not saved: {e}"

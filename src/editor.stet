@@ -26,6 +26,9 @@ fn all_cues() -> List<Cue> {
 
 // Returns the next or the previous choice, going around at the ends.
 pub fn neighbor<T: Equal + Copy>(choices: [T], current: T, step: Step) -> T {
+  proved require choices.has(current)
+  claim never panics
+
   at = choices.find(current) else panic("the choices include every value")
   choices[(at + step).floor_mod(choices.size)]
 }

@@ -8,6 +8,14 @@ import ./stretch { Stretch }
 pub fn save(scarf: Scarf, stretch: Stretch) -> Text {
   require stretch.last() <= scarf.newest()
 
+  // Whatever is written is this stretch's instructions, and a name is only returned once it's
+  // saved.
+  claim before io.save_new(_, written, _) {
+    written == instructions.write(scarf, stretch.first(), stretch.last()).bytes
+  }
+
+  claim if succeeds { last save_if_free(result, _) returned true }
+
   text = instructions.write(scarf, stretch.first(), stretch.last())
   stem = "scarf-{stretch.first()}-{stretch.last()}"
   var name = "{stem}.txt", attempt = 1
@@ -20,6 +28,8 @@ pub fn save(scarf: Scarf, stretch: Stretch) -> Text {
 }
 
 fn save_if_free(name: Str, text: Str) -> Bool {
+  claim if succeeds and result { io.save_new returned _ }
+
   io.save_new("./{name}", text) catch io.Error { reason: :exists, .. } { return false }
   true
 }

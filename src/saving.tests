@@ -1,0 +1,47 @@
+import sim
+import system { FakeDisk, FakeLog }
+import tasks
+import ./village
+
+fn disk_with_notes() -> FakeDisk {
+  var disk = FakeDisk.new()
+  disk.files["scarf-1-3.txt"] = copy "my notes".bytes
+  disk
+}
+
+with Fs, Disk, FileInfo, FileControl = disk_with_notes(), Log = FakeLog.new()
+
+// Each knitter starts with other habits, so the three rows differ by who knits them.
+fn knitted_by(seat: Int) -> Scarf {
+  var circle = village.gather(1)
+  circle.hand_to(seat)
+  for _ in 0..3 { circle.knit_row() }
+  circle.scarf
+}
+
+const first_three = Stretch { anchor: 3, cursor: 1 }
+
+test "scarves that are saved at the same time each get a file of their own" {
+  scarves = List.filled_by(3, knitted_by)
+  names = simulate(only: [], () => tasks.map(scarves, scarf => save(scarf, first_three)))
+
+  expect names.sorted() == ["scarf-1-3.2.txt", "scarf-1-3.3.txt", "scarf-1-3.4.txt"]
+  for at, name in names {
+    expect Fs.files[name] == instructions.write(scarves[at], 1, 3).bytes
+  }
+
+  expect Fs.files["scarf-1-3.txt"] == "my notes" and Fs.files.size == 4
+}
+
+test "whatever the disk does, a file that is said to be saved is whole" {
+  scarf = knitted_by(0)
+  whole = instructions.write(scarf, 1, 3)
+  saved: Text? = simulate(() => some(save(scarf, first_three)) catch _ { none })
+  Disk.restart(Sim.below(9))
+
+  if saved is some(name) { expect Fs.files[name] == whole.bytes }
+  expect Fs.files["scarf-1-3.txt"] == "my notes"
+  for name, contents in Fs.files {
+    if name.starts_with("scarf-1-3.2") { expect contents == whole.bytes }
+  }
+}
