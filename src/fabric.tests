@@ -1,5 +1,7 @@
+import ./cells { cells_of, dyes_marked, loops_on }
 import ./scarf { Row }
 import ./stitch { Kind, Stitch }
+import ./yarn { Dye }
 
 fn row(kinds: [Kind]) -> Row {
   Row { stitches: kinds.map(kind => Stitch { kind, dye: :red }) }
@@ -26,4 +28,84 @@ test "rows are centered, with the newest at the top" {
 test "loops are twice as wide on a large screen" {
   expect drawn(86, 1)[0].trim() == "--▀▄▄▀▀▄▄▀◖◗"
   expect drawn(85, 1)[0].trim() == "-<><>●"
+}
+
+test "every loop is drawn in its own yarn, at either size" {
+  knitted = Loop { look: each(Look.all), dye: each(Dye.all) }
+  (columns, size) = each((46, 1), (86, 2))
+  var frame = Frame.new((columns, 1))
+  draw_loop(edit frame, 5, 0, knitted)
+  expect loops_on(cells_of(frame)[0], size) == [knitted]
+}
+
+test "the fringe is in the yarn of the cast-on" {
+  dye = each(Dye.all)
+  var frame = Frame.new((14, 3))
+  draw_rows(edit frame, Scarf.cast_on(3, dye), 0)
+  expect dyes_marked(cells_of(frame)[1], "│") == [dye, dye, dye]
+}
+
+const numbered_rows = 60
+
+// Each row spells its own number in binary, with a purl for a 1.
+fn numbered_scarf() -> Scarf {
+  var numbered = Scarf.cast_on(6, :red)
+  for number in 1..=numbered_rows {
+    numbered.add(row(List.filled_by(6, bit => if (number >> bit) % 2 == 1 {
+      Kind.purl
+    } else {
+      :knit
+    })))
+  }
+
+  numbered
+}
+
+fn number_in(loops: [Loop]) -> Int {
+  var number = 0
+  for knitted in reverse loops {
+    number = 2 * number + if knitted.look is :purl { 1 } else { 0 }
+  }
+
+  number
+}
+
+type Numbered = Int where 1 <= it <= numbered_rows
+type Height = Int where 1 <= it <= 70
+
+test "the marks and the numbers are beside the very rows that they name" (
+  anchor: Numbered,
+  cursor: Numbered,
+  height: Height,
+) {
+  var frame = Frame.new((20, height)), shown = List<Int>()
+  draw_stretch(edit frame, numbered_scarf(), Stretch { anchor, cursor })
+  for line in cells_of(frame) {
+    text = line.map(cell => cell.mark).join("")
+    loops = loops_on(line)
+    if loops.is_empty() {
+      expect not text.contains("┃") and not text.contains("◀")
+      continue
+    }
+
+    number = number_in(loops)
+    shown.push(number)
+    is_picked = anchor <= number <= cursor or cursor <= number <= anchor
+    expect text.ends_with("◀") == (number == cursor)
+    expect text.ends_with("┃") == (is_picked and number != cursor)
+
+    label = if number == cursor {
+      "{number}▶"
+    } else if number > 0 and number % 10 == 0 {
+      "{number}"
+    } else {
+      ""
+    }
+
+    expect text.cut(' ').0 == label
+  }
+
+  // No row is skipped, and the moving end is never out of sight.
+  expect shown == List.filled_by(min(height, shown[0] + 1), line => shown[0] - line)
+  expect shown.has(cursor)
 }

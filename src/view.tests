@@ -1,7 +1,10 @@
 // A Session runs the view with no terminal.
 import system { FakeDisk }
+import extra/tui { Frame }
+import ./cells { cells_of, dyes_marked, loops_on }
 import ./habit { Habit, Move }
 import ./instructions
+import ./stitch { loops_of }
 
 with Fs, Disk, FileInfo, FileControl = FakeDisk.new()
 
@@ -21,9 +24,11 @@ fn Player.new(columns: Int = 80, rows: Int = 24) -> Player {
   player
 }
 
-fn Player.screen(edit self) -> Text {
-  @session.render((edit provider) => with ui.View = edit provider { show(edit @app) }).text()
+fn Player.frame(edit self) -> Frame {
+  @session.render((edit provider) => with ui.View = edit provider { show(edit @app) })
 }
+
+fn Player.screen(edit self) -> Text { @frame().text() }
 
 // Returns the screen after these keys.
 fn Player.press(edit self, keys: Str) -> Text {
@@ -45,6 +50,31 @@ test "the scarf knits itself" {
   var player = Player.new()
   expect player.screen().contains("Row 0, 29 wide, steady")
   expect player.wait(3s).contains("Row 10,")
+}
+
+test "the screen shows the newest rows, and everyone's wool, in their own colors" {
+  (columns, zoom) = each((80, 1), (120, 2))
+  var player = Player.new(columns)
+  for _ in 0..each(21, 62, 333) { player.app.knit_row() }
+  _ = player.press(right)
+  lines = cells_of(player.frame())
+  circle = player.app.circle
+
+  balls = circle.knitters.flat_map(knitter => [knitter.basket.deep.dye, knitter.basket.pale.dye])
+  expect dyes_marked(lines[1][..columns - panel.width], "●") == balls
+  expect dyes_marked(lines[2], "╂") == circle.scarf.on_needle().map(held => held.dye)
+  for age, line in lines[3..22] {
+    expect loops_on(line, zoom) == loops_of(circle.scarf.rows[circle.scarf.newest() - age].stitches)
+  }
+
+  // Bryn's gauges have a bar for each eighth of a full ball that she has started on.
+  basket = circle.knitters[1].basket
+  expect dyes_marked(lines[1], "━")
+    == [basket.deep, basket.pale].flat_map(ball => List.filled(ball.length.ceil_div(75), ball.dye))
+
+  var fleeces = dyes_marked(lines[19], "@")
+  fleeces.dedup()
+  expect fleeces == circle.valley.flock.map(sheep => sheep.dye)
 }
 
 test "Space pauses, and a dot knits one row" {
