@@ -20,6 +20,7 @@
 - Each knitter holds a deep yarn and a pale one, and a habit says which to use.
 - When a ball runs out, the woolliest sheep with another color of that shade is shorn. It always has some wool, so nobody waits. What was left of the old ball is dropped.
 - Editing a habit or teaching a lesson hands that knitter the scarf, and starts her turn afresh. Undo doesn't unravel what she has knitted.
+- Being asked to keep the scarf is personal. It ends when the scarf is handed to another knitter.
 - A new habit goes before the selected one.
 - The knitters wait while a stretch is being picked.
 - Instructions are for knitting flat. They number their rows from 1 and start on the right side, wherever the stretch starts.

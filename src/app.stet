@@ -48,6 +48,10 @@ pub type App {
   // Nothing that the user does changes or loses a row, and only knitting adds one.
   claim every method { @circle.scarf.rows.starts_with(old @circle.scarf.rows) }
   claim every method except [knit_row] { @circle.scarf.rows == old @circle.scarf.rows }
+  // Only a knitter who was asked to keeps the scarf.
+  claim every method except [toggle_keeping] {
+    if @is_kept { old @is_kept and @circle.holder == (old @circle).holder }
+  }
   // Yarn comes only from the sheep, so undo and lessons leave every basket alone.
   claim every method except [knit_row, give_fleece] {
     every seat in 0..circle_size {
@@ -124,6 +128,12 @@ fn App.open_editor(edit self) {
   proved require @has_habit()
 
   @mode = :editing(:stitch)
+  @start_her_turn()
+}
+
+// Hands the selected knitter the scarf. If another was keeping it, that's over.
+fn App.start_her_turn(edit self) {
+  if @circle.holder != @seat { @is_kept = false }
   @circle.hand_to(@seat)
 }
 
@@ -186,7 +196,7 @@ pub fn App.learn(edit self, chosen: Lesson) {
   @go_back()
   @remember()
   chosen.teach(edit @circle.knitters[@seat])
-  @circle.hand_to(@seat)
+  @start_her_turn()
   @cursor = 0
 }
 

@@ -165,6 +165,18 @@ test "a knitter keeps the scarf until she's asked again" {
   expect player.app.circle.holder == 0
 }
 
+test "a knitter who's handed the scarf doesn't keep it because another was asked to" {
+  var player = Player.new()
+  expect not player.press("k" + right + each("l\r", "\r\r", "a\r")).contains("kept")
+  _ = player.press(".".repeat(player.app.knitter().turn))
+  expect player.app.circle.holder == 2
+}
+
+test "a knitter who was asked to keep the scarf still does after a lesson or an edit" {
+  var player = Player.new()
+  expect player.press("k" + each("l\r", "\r\r", "a\r")).contains("kept")
+}
+
 test "the stretch that's picked is the one that's saved" {
   var player = Player.new()
   _ = player.press(".".repeat(60) + " s" + page_down + down + "m" + page_down.repeat(3) + up)
