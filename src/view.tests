@@ -1,9 +1,12 @@
 // A Session runs the view with no terminal.
+import random
 import system { FakeDisk }
 import extra/tui { Frame }
 import ./cells { cells_of, dyes_marked, loops_on }
+import ./editor { Field }
 import ./habit { Habit, Move }
 import ./instructions
+import ./model { Key, Model, Ways }
 import ./stitch { loops_of }
 
 with Fs, Disk, FileInfo, FileControl = FakeDisk.new()
@@ -12,7 +15,9 @@ const up = "\x1b[A"
 const down = "\x1b[B"
 const right = "\x1b[C"
 const left = "\x1b[D"
+const page_up = "\x1b[5~"
 const page_down = "\x1b[6~"
+const home = "\x1b[H"
 const end = "\x1b[F"
 const escape = "\x1b"
 
@@ -188,6 +193,22 @@ test "the stretch that's picked is the one that's saved" {
   expect player.wait(9s).contains("Row 90,")
 }
 
+test "the keys move a stretch's end by 1, 10 or 500 rows, or to either end of the scarf" {
+  var player = Player.new()
+  for _ in 0..1200 { player.app.knit_row() }
+  expect player.press("s").contains("Rows 1200 to 1200 (1 row)")
+  expect player.press("]]").contains("Rows 200 to 1200 (1,001 rows)")
+  expect player.press("[" + page_up + up + "m").contains("Rows 711 to 711")
+  expect player.press(page_down + down).contains("Rows 700 to 711")
+  expect player.press(end).contains("Rows 1 to 711")
+  expect player.press(home).contains("Rows 711 to 1200")
+
+  // The knitters wait meanwhile, and then go on.
+  expect player.press(". ").contains("paused") and player.wait(1s).contains("Row 1200,")
+  _ = player.press(escape)
+  expect player.wait(600ms).contains("Row 1202,")
+}
+
 test "a stretch that's saved again gets a new file" {
   Fs.files["scarf-1-3.txt"] = copy "my notes".bytes
   var player = Player.new()
@@ -218,6 +239,49 @@ test "the help and the hints fit a small terminal" {
   page = player.press("?")
   expect page.contains("q      quit") and page.contains("a bobble") and not page.contains("…")
   expect player.press(escape).contains("Ada, 20 rows")
+}
+
+fn Player.ways(self) -> List<Ways> {
+  @app.circle.knitters.map(knitter => Ways { habits: knitter.habits, turn: knitter.turn })
+}
+
+fn Player.expect_same_as(self, model: Model) {
+  circle = @app.circle
+  expect @ways() == model.ways and @app.seat == model.seat and @app.cursor == model.cursor
+  expect circle.scarf.newest() == model.rows and @app.is_paused == model.is_paused
+  expect circle.holder == model.holder and circle.rows_done == model.rows_done
+  expect @app.is_kept == (model.keeper is not none)
+  expect @app.mode == match model.page {
+    :tending => Mode.tending
+    :editing(at) => :editing(Field.all[at])
+    :learning(at) => :learning(Lesson.all[at])
+    :help => :reading_help
+  }
+}
+
+// A seed makes far longer runs of keys than a generated list would.
+test "the keys and the passing of time agree with a plain model" (seed: Int) {
+  set_time_limit(120s)
+  var player = Player.new(), rng = random.new(seed)
+  var model = Model { ways: player.ways() }
+  for _ in 0..rng.below(400) {
+    player.app.knit_row()
+    model.knit()
+  }
+
+  for _ in 0..100 {
+    if rng.below(5) == 0 {
+      player.session.advance(300ms)
+      _ = player.screen()
+      if not model.is_paused { model.knit() }
+    } else {
+      key = Key.all[rng.below(Key.all.size)]
+      _ = player.press(key.bytes)
+      model.press(key)
+    }
+
+    player.expect_same_as(model)
+  }
 }
 
 test "no keys break the screen or the scarf" (choices: List<u8>) {
