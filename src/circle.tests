@@ -60,6 +60,12 @@ test "yarn runs out in the middle of a row, and a sheep supplies a new color" {
     == News { seat: 0, delivery: Delivery { sheep: 0, spent: :red, fresh: :purple } }
 }
 
+test "the sheep's wool grows with each row" {
+  var circle = signed_circle()
+  _ = circle.signatures(2)
+  expect circle.valley.flock.map(sheep => sheep.fleece) == [436, 316, 196, 376, 256, 136]
+}
+
 test "a fleece can be given to any knitter" {
   var circle = signed_circle()
   circle.give_fleece(3, 4)

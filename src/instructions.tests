@@ -155,6 +155,17 @@ test "a short stretch reads like a knitting pattern" {
   expect not write(scarf, 1, 2).contains("cable")
 }
 
+test "a scarf that's one stitch wide is cast on and bound off" {
+  var scarf = Scarf.cast_on(1, :teal)
+  scarf.add(Row { stitches: [Stitch { kind: :purl, dye: :teal }] })
+  expect write(scarf, 1, 1).ends_with("""
+    Cast on 1 stitch.
+    Row 1 (RS): in teal, p1. [uses 1, leaves 1]
+    Bind off 1 stitch.
+
+    """)
+}
+
 test "a sampler of every stitch is written out in full" {
   var scarf = Scarf.cast_on(20, :teal)
   scarf.add(Row { stitches: List.filled(20, Stitch { kind: :purl, dye: :pink }) })

@@ -2,12 +2,12 @@
 import random
 import system { FakeDisk }
 import extra/tui { Frame }
-import ./cells { cells_of, dyes_marked, loops_on }
+import ./cells { cells_of, dye_of, dyes_marked, loops_on }
 import ./editor { Field }
 import ./habit { Habit, Move }
 import ./instructions
 import ./model { Key, Model, Ways }
-import ./stitch { loops_of }
+import ./stitch { Look, loops_of }
 
 with Fs, Disk, FileInfo, FileControl = FakeDisk.new()
 
@@ -68,12 +68,16 @@ test "the screen shows the newest rows, and everyone's wool, in their own colors
   balls = circle.knitters.flat_map(knitter => [knitter.basket.deep.dye, knitter.basket.pale.dye])
   expect dyes_marked(lines[1][..columns - panel.width], "●") == balls
   expect dyes_marked(lines[2], "╂") == circle.scarf.on_needle().map(held => held.dye)
+  expect lines[2].find_where(cell => cell.mark == "╂")
+    == lines[3].find_where(cell => cell.style.background is not :usual)
   for age, line in lines[3..22] {
     expect loops_on(line, zoom) == loops_of(circle.scarf.rows[circle.scarf.newest() - age].stitches)
   }
 
   // Bryn's gauges have a bar for each eighth of a full ball that she has started on.
   basket = circle.knitters[1].basket
+  expect player.screen().contains("{basket.deep.dye.name} ━")
+    and player.screen().contains("{basket.pale.dye.name} ━")
   expect dyes_marked(lines[1], "━")
     == [basket.deep, basket.pale].flat_map(ball => List.filled(ball.length.ceil_div(75), ball.dye))
 
@@ -104,6 +108,28 @@ test "the arrows choose a knitter and one of her habits" {
   expect player.app.cursor == 1
   expect player.press(right).contains("Bryn, 14 rows a turn") and player.app.cursor == 0
   expect player.press(left + left).contains("Dot, 8 rows a turn")
+}
+
+test "the screen shows who's knitting, and what's selected" {
+  var player = Player.new()
+  lines = player.press(right + "k" + right).lines().map(line => "{line}")
+  expect lines[0].words().list()[..4] == ["(-.-)", `\(^.^)/`, "(-.-)", "(-.-)"]
+  expect ui.highlighted_text(player.frame()).starts_with("Cora")
+
+  _ = player.press("l" + down)
+  expect ui.highlighted_text(player.frame()).words().list() == ["Cora", "Lace", "arrows"]
+  _ = player.press(escape)
+  _ = player.press("\r" + down)
+  expect ui.highlighted_text(player.frame()).words().list() == ["Cora", "Yarn", "<", "pale", ">"]
+}
+
+test "each sheep stands above the key that shears it" {
+  var player = Player.new()
+  lines = cells_of(player.frame())
+  key = "{each(1..=6)}"
+  column = lines[21].find_last_where(cell => cell.mark == key) else panic("it has no number")
+  _ = player.press(key)
+  expect player.app.circle.news?.delivery.fresh == dye_of(lines[19][column].style.color)
 }
 
 test "a sheep's number gives its fleece to the selected knitter" {
@@ -187,6 +213,7 @@ test "the stretch that's picked is the one that's saved" {
   _ = player.press(".".repeat(60) + " s" + page_down + down + "m" + page_down.repeat(3) + up)
   expect player.wait(1s).contains("Rows 20 to 49 (30 rows)") and player.screen().contains("20▶")
   expect player.app.circle.scarf.newest() == 60
+  expect player.screen().count("┃") == 9
 
   expect player.press("\r").contains("Saved as scarf-20-49.txt")
   expect Fs.files["scarf-20-49.txt"] == instructions.write(player.app.circle.scarf, 20, 49).bytes
@@ -238,6 +265,8 @@ test "the help and the hints fit a small terminal" {
 
   page = player.press("?")
   expect page.contains("q      quit") and page.contains("a bobble") and not page.contains("…")
+  expect cells_of(player.frame()).flat_map(line => loops_on(line)).map(key => key.look) == Look.all
+  expect player.wait(600ms).contains("Row 2,")
   expect player.press(escape).contains("Ada, 20 rows")
 }
 
