@@ -127,7 +127,11 @@ pub fn Basket.work_all(edit self, moves: [Move], edit valley: Valley) -> (List<S
   var stitches = List<Stitch>(), latest: Delivery? = none
   for at, move in moves {
     invariant left_by(stitches) == loops_left(moves[..at])
+
+    // The deep stitches so far came from her own ball, or from the one that replaced it.
     invariant is_partway(stitches, :deep, old self, old valley, self, valley)
+
+    // So did the pale ones.
     invariant is_partway(stitches, :pale, old self, old valley, self, valley)
 
     spec was = self
