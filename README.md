@@ -34,13 +34,21 @@ A stretch is saved in the current folder, under a name such as `scarf-1-3.txt`. 
 
 ## What's proved
 
-- Each stitch is chosen by the first of its knitter's habits that matches, or is a plain knit if none does. How the row below looks to a habit, and what each condition matches, are only tested.
+- Each stitch is chosen by the first of its knitter's habits that matches, or is a plain knit if none does. That includes what each condition matches, and that a habit sees the loops of the newest row, in order and in their own colors. Which loops each kind of stitch takes and leaves is only tested.
 - Every row uses exactly the stitches that the row before it left.
-- Whatever the habits, choosing a row's stitches comes to an end, and the scarf stays from 1 to 40 stitches wide.
-- Nothing that the circle does changes or drops a row that's been knitted.
-- The lines that instructions are written from have exactly the stretch's stitches, in knitting order, with the same counts. Putting them into words is only tested, by a separate reader that knits from the text and compares the fabric.
-- Making one stitch from a ball gives it that ball's color, and uses a length of yarn for each loop. A ball that's too short is first replaced by a sheep's fleece. That whole rows are made this way, and which sheep is shorn, are only tested.
-- The only thing that's done to files is to create a new one, so none is overwritten.
-- No index or sum in the program's own code can crash it, short of a count that passes 2^56. A few assumptions, such as that a shorn sheep has another plant to go to, are checked at run time.
+- Whatever the habits, knitting a row comes to an end and adds one row, and the scarf stays from 1 to 40 stitches wide. That the timer keeps asking for rows is only tested.
+- When a knitter has done her turn, the scarf goes to her neighbor, unless she's keeping it. A request to keep it never passes to another knitter.
+- No key or timer changes or drops a row that's been knitted.
+- When the circle knits a row, each stitch comes from its knitter's own ball for as long as that lasts, and then from the fleece of the woolliest sheep with another color of that shade. Her balls shorten by just what she knitted, and nobody else's change. Shearing a sheep for her replaces just her ball of that shade. No other command, such as undo or a lesson, touches anyone's yarn. How fleece grows, and where a shorn sheep wanders, are only tested.
+- The lines that instructions are written from have exactly the stretch's stitches, in knitting order, with the same counts. Putting them into words is only tested.
+- Saving writes nothing but the instructions for the stretch that's picked, and gives a file's name only once it has been written. How the keys move the stretch, and what the file is called, are only tested.
+- The only thing that's done to files is to create a new one, so none is overwritten. That relies on the file system: on a few, such as some shared folders, another program's file could be replaced if it's created at the same instant.
+- No index, sum or assumption in the program's own code can crash it, short of a count that passes 2^56. That leaves out the terminal library, and running out of memory.
 
-The screen, the keys, the order of turns and the lessons are only tested. Nobody has yet knitted the instructions in wool.
+## What's only tested
+
+- **The instructions' words.** Two readers knit from the text and compare the fabric. One knows the abbreviations. The other does just what the list of meanings says, and checks which loop goes through which, how each join leans and which strand of a cable is on top. Nobody has yet knitted the instructions in wool.
+- **Saving** on a disk that fails or loses power, and several saves at once.
+- **The screen,** which is read back cell by cell for its stitches, its colors and the marks beside a stretch, and the words that habits are shown in.
+- **The keys.** Those for habits, lessons, turns, undo and pausing are compared with a plain model, and the rest have examples.
+- **The lessons,** and the patterns that they make.
