@@ -2,6 +2,8 @@
 import sockets { FakeSignals }
 import system { FakeDisk, FakeEnv, FakeLog, FakeStdin, FakeStdout }
 import unix { FakeTerminal }
+import extra/tui { Pane }
+import ./cells { cells_of }
 
 with Env = FakeEnv.new(),
   Fs, Disk, FileInfo, FileControl = FakeDisk.new(),
@@ -30,6 +32,21 @@ test "the same seed knits the same scarf, and another seed changes its colors" {
 
   expect Fs.files["scarf-1-200.txt"] == Fs.files["scarf-1-200.2.txt"]
   expect Fs.files["scarf-1-200.txt"] != Fs.files["scarf-1-200.3.txt"]
+}
+
+test "Ada's first cable can be seen on a terminal that lacks true color" {
+  run_as_written()
+  Env.vars["TERM"] = each("xterm-256color", "xterm")
+  Stdin.after(100ms, "...")
+  Stdin.after(1s, "q")
+  expect main() == 0
+
+  // Play all that was drawn, up to where the program left the screen.
+  var pane = Pane.new(80, 24, 0)
+  _ = pane.push(Stdout.out.cut_bytes("\x1b[?1049l").0)
+  newest = cells_of(pane.frame(0))[3][..46].filter(cell => cell.mark != " ")
+  expect newest.size == 30
+  expect newest.all(cell => cell.style.color != cell.style.background)
 }
 
 test "Ctrl-C isn't a success" {
