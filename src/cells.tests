@@ -1,5 +1,6 @@
 // Reads a frame back cell by cell, for tests of what's drawn where, and in which yarn.
-import extra/tui { Color, Frame, Style }
+import colors { ColorSupport }
+import extra/tui { Color, Frame, Pane, Style }
 import ./palette { tint }
 import ./stitch { Look, Loop }
 import ./yarn { Dye }
@@ -12,6 +13,13 @@ pub fn cells_of(frame: Frame) -> List<List<Cell>> {
     runs.flat_map(run => run.text.char_list()
       .map(mark => Cell { mark: "{mark}", style: run.style }))
   })
+}
+
+// Returns a frame's first line as a terminal with these colors would show it.
+pub fn on_terminal(frame: Frame, support: ColorSupport) -> List<Cell> {
+  var pane = Pane.new(100, 1, 0)
+  _ = pane.push(tui.format_runs(frame.runs()[0], support))
+  cells_of(pane.frame(0))[0]
 }
 
 fn all_tints() -> Map<Color, Dye> {

@@ -1,4 +1,5 @@
-import ./cells { cells_of, dyes_marked, loops_on }
+import colors { ColorSupport }
+import ./cells { Cell, cells_of, dyes_marked, loops_on, on_terminal }
 import ./scarf { Row }
 import ./stitch { Kind, Stitch }
 import ./yarn { Dye }
@@ -36,6 +37,23 @@ test "every loop is drawn in its own yarn, at either size" {
   var frame = Frame.new((columns, 1))
   draw_loop(edit frame, 5, 0, knitted)
   expect loops_on(cells_of(frame)[0], size) == [knitted]
+}
+
+fn shown(knitted: Loop, support: ColorSupport) -> Cell {
+  var frame = Frame.new((46, 1))
+  draw_loop(edit frame, 0, 0, knitted)
+  on_terminal(frame, support)[0]
+}
+
+test "on any color terminal, every loop can be seen, and deep yarn can be told from pale" {
+  (support, look) = (each(ColorSupport.ansi16, :ansi256, :true_color), each(Look.all))
+  for dye in Dye.all {
+    style = shown(Loop { look, dye }, support).style
+    expect style.color != style.background
+    for other in Dye.all.filter(other => other.shade != dye.shade) {
+      expect shown(Loop { look, dye: other }, support).style != style
+    }
+  }
 }
 
 test "the fringe is in the yarn of the cast-on" {
