@@ -7,7 +7,7 @@ A full-screen terminal toy. Four knitters pass a scarf around forever, and it ro
     stet build
     tmp/main              # or tmp/main --seed 7, to get the same colors each time
 
-It needs a UTF-8 terminal of 80 by 24 or more, and looks best in true color. From 120 columns, stitches are drawn twice as wide.
+It needs a UTF-8 terminal of 80 by 24 or more, and looks best in true color. With only 16 colors, the stitches have no ground, and red and brown look alike, as do cream and gold. From 120 columns, stitches are drawn twice as wide.
 
 | Keys | What they do |
 |-|-|

@@ -1,4 +1,5 @@
 // Draws the scarf, with its newest rows at the top.
+import colors { ColorSupport }
 import extra/tui { Frame, Style }
 import ./palette { Light, tint }
 import ./scarf { Scarf, max_width }
@@ -21,7 +22,7 @@ data Texture { small: Str, large: Str, ink: Light, ground: Light }
 
 table texture(look: Look) -> Texture {
   :knit   => Texture { small: "v", large: "\\/", ink: 72, ground: 100 }
-  :purl   => Texture { small: "-", large: "--", ink: 78, ground: 58 }
+  :purl   => Texture { small: "-", large: "--", ink: 92, ground: 58 }
   :gap    => Texture { small: "o", large: "()", ink: 70, ground: 14 }
   :left   => Texture { small: backslant, large: "▀▄", ink: 160, ground: 88 }
   :right  => Texture { small: slant, large: "▄▀", ink: 160, ground: 88 }
@@ -39,19 +40,25 @@ fn left_edge(frame: Frame, loops: Size) -> Int {
   middle - loops * zoom(frame) / 2
 }
 
-pub fn draw_loop(edit frame: Frame, column: Int, line: Int, knitted: Loop) {
+pub fn draw_loop(edit frame: Frame, column: Int, line: Int, knitted: Loop, support: ColorSupport) {
   shape = texture(knitted.look)
-  style = Style {
-    color: tint(knitted.dye, shape.ink),
-    background: tint(knitted.dye, shape.ground),
-    bold: knitted.look is :left | :right,
+
+  // Sixteen colors have no light and shadow, so a mark would vanish into a ground of its own dye.
+  style = if support is :ansi16 {
+    Style { color: tint(knitted.dye) }
+  } else {
+    Style {
+      color: tint(knitted.dye, shape.ink),
+      background: tint(knitted.dye, shape.ground),
+      bold: knitted.look is :left | :right,
+    }
   }
 
   frame.put(column, line, if zoom(frame) == 2 { shape.large } else { shape.small }, style)
 }
 
 // Fills the frame with row `top` and those before it.
-pub fn draw_rows(edit frame: Frame, scarf: Scarf, top: Size) {
+pub fn draw_rows(edit frame: Frame, scarf: Scarf, top: Size, support: ColorSupport) {
   require top < scarf.rows.size
 
   for line in 0..min(frame.rows, top + 1) {
@@ -59,7 +66,7 @@ pub fn draw_rows(edit frame: Frame, scarf: Scarf, top: Size) {
     loops = loops_of(scarf.rows[number].stitches)
     start = left_edge(frame, loops.size)
     for at, knitted in loops {
-      draw_loop(edit frame, start + at * zoom(frame), line, knitted)
+      draw_loop(edit frame, start + at * zoom(frame), line, knitted, support)
     }
 
     if number > 0 and number % 10 == 0 { frame.put(0, line, "{number}", Style { dim: true }) }
@@ -78,9 +85,9 @@ pub fn draw_rows(edit frame: Frame, scarf: Scarf, top: Size) {
 }
 
 // Draws the rows around the moving end of a stretch, and marks those that are in it.
-pub fn draw_stretch(edit frame: Frame, scarf: Scarf, picked: Stretch) {
+pub fn draw_stretch(edit frame: Frame, scarf: Scarf, picked: Stretch, support: ColorSupport) {
   top = min(scarf.newest(), picked.cursor + frame.rows / 2)
-  draw_rows(edit frame, scarf, top)
+  draw_rows(edit frame, scarf, top, support)
 
   style = Style { color: tint(:gold), bold: true }
   for line in 0..frame.rows {

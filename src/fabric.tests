@@ -1,4 +1,3 @@
-import colors { ColorSupport }
 import ./cells { Cell, cells_of, dyes_marked, loops_on, on_terminal }
 import ./scarf { Row }
 import ./stitch { Kind, Stitch }
@@ -18,7 +17,7 @@ fn swatch() -> Scarf {
 // Strands are shown as < and >.
 fn drawn(columns: Int, top: Size) -> List<Text> {
   var frame = Frame.new((columns, 4))
-  draw_rows(edit frame, swatch(), top)
+  draw_rows(edit frame, swatch(), top, :true_color)
   frame.text().replace(slant, ">").replace(backslant, "<").lines().map(line => "{line.trim_end()}")
 }
 
@@ -35,13 +34,13 @@ test "every loop is drawn in its own yarn, at either size" {
   knitted = Loop { look: each(Look.all), dye: each(Dye.all) }
   (columns, size) = each((46, 1), (86, 2))
   var frame = Frame.new((columns, 1))
-  draw_loop(edit frame, 5, 0, knitted)
+  draw_loop(edit frame, 5, 0, knitted, :true_color)
   expect loops_on(cells_of(frame)[0], size) == [knitted]
 }
 
 fn shown(knitted: Loop, support: ColorSupport) -> Cell {
   var frame = Frame.new((46, 1))
-  draw_loop(edit frame, 0, 0, knitted)
+  draw_loop(edit frame, 0, 0, knitted, support)
   on_terminal(frame, support)[0]
 }
 
@@ -59,7 +58,7 @@ test "on any color terminal, every loop can be seen, and deep yarn can be told f
 test "the fringe is in the yarn of the cast-on" {
   dye = each(Dye.all)
   var frame = Frame.new((14, 3))
-  draw_rows(edit frame, Scarf.cast_on(3, dye), 0)
+  draw_rows(edit frame, Scarf.cast_on(3, dye), 0, :true_color)
   expect dyes_marked(cells_of(frame)[1], "│") == [dye, dye, dye]
 }
 
@@ -97,7 +96,7 @@ test "the marks and the numbers are beside the very rows that they name" (
   height: Height,
 ) {
   var frame = Frame.new((20, height)), shown = List<Int>()
-  draw_stretch(edit frame, numbered_scarf(), Stretch { anchor, cursor })
+  draw_stretch(edit frame, numbered_scarf(), Stretch { anchor, cursor }, :true_color)
   for line in cells_of(frame) {
     text = line.map(cell => cell.mark).join("")
     loops = loops_on(line)

@@ -1,4 +1,5 @@
 // The page that lists every key, and says how to read the scarf.
+import colors { ColorSupport }
 import extra/term_ui as ui
 import extra/tui { Frame, Style }
 import ./fabric
@@ -20,7 +21,7 @@ const keys = """
 const legend_columns = 4
 const legend_width = 18
 
-pub fn show() {
+pub fn show(support: ColorSupport) {
   ui.panel("The Endless Valley Scarf", height: :fill, gap: 1, padding: (1, 0), () => {
     ui.text(
       "The knitters take turns. Each works along the row below from left to right, and makes every "
@@ -30,14 +31,14 @@ pub fn show() {
         + "and a needle holds {max_width}."
     )
     ui.text(keys)
-    ui.canvas(height: :fixed(2), (edit frame) => draw_legend(edit frame))
+    ui.canvas(height: :fixed(2), (edit frame) => draw_legend(edit frame, support))
   })
 }
 
-fn draw_legend(edit frame: Frame) {
+fn draw_legend(edit frame: Frame, support: ColorSupport) {
   for at, look in Look.all {
     (column, line) = (at % legend_columns * legend_width, at / legend_columns)
-    fabric.draw_loop(edit frame, column, line, Loop { look, dye: :teal })
+    fabric.draw_loop(edit frame, column, line, Loop { look, dye: :teal }, support)
     frame.put(column + 3, line, words.noun(:look(look)), Style {})
   }
 }

@@ -32,10 +32,12 @@ fn run_on_screen(edit app: App) -> ui.Ending {
   claim app.circle.scarf.rows.starts_with(old app.circle.scarf.rows)
 
   (ending, received) = terminal.full_screen(time_to_stop, screen => with ScreenIo = screen.io() {
+    support = ScreenIo.palette()
+
     // `ui.run` would copy the whole scarf for each event, and the scarf grows forever.
     ui.run_without_undo(
       ui.Options { uses_mouse: false },
-      (edit provider) => with ui.View = edit provider { view.show(edit app) },
+      (edit provider) => with ui.View = edit provider { view.show(edit app, support) },
     )
   })
 

@@ -1,4 +1,5 @@
 // What the screen shows, and what each key does.
+import colors { ColorSupport }
 import extra/term_ui as ui
 import extra/tui { Run, Style }
 import ./app { App, Mode }
@@ -13,17 +14,17 @@ const notice_time = 8s
 
 // This runs again after every key or timer, so change the state only inside a handler, such as
 // `if ui.is_pressed(…)` or `if ui.every(…)`.
-pub fn show(edit app: App) {
+pub fn show(edit app: App, support: ColorSupport) {
   // No key or timer changes or loses a row.
   claim app.circle.scarf.rows.starts_with(old app.circle.scarf.rows)
 
   if app.is_knitting() and ui.every("row", app.pace.row_time) { app.knit_row() }
 
   if app.mode is :reading_help {
-    help.show()
+    help.show(support)
   } else {
     ui.row(height: :fill, () => {
-      ui.column(width: :fill, () => show_scarf(app))
+      ui.column(width: :fill, () => show_scarf(app, support))
       ui.column(width: :fixed(panel.width), () => panel.show(edit app))
     })
   }
@@ -63,7 +64,7 @@ fn hint_line(mode: Mode) -> List<Run> {
   runs
 }
 
-fn show_scarf(app: App) {
+fn show_scarf(app: App, support: ColorSupport) {
   scarf = app.circle.scarf
   ui.canvas(
     height: :fixed(2),
@@ -71,9 +72,9 @@ fn show_scarf(app: App) {
   )
   ui.canvas(height: :fixed(1), (edit frame) => fabric.draw_needle(edit frame, scarf.on_needle()))
   ui.canvas((edit frame) => if app.mode is :picking(picked) {
-    fabric.draw_stretch(edit frame, scarf, picked)
+    fabric.draw_stretch(edit frame, scarf, picked, support)
   } else {
-    fabric.draw_rows(edit frame, scarf, scarf.newest())
+    fabric.draw_rows(edit frame, scarf, scarf.newest(), support)
   })
 }
 

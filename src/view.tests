@@ -30,7 +30,7 @@ fn Player.new(columns: Int = 80, rows: Int = 24) -> Player {
 }
 
 fn Player.frame(edit self) -> Frame {
-  @session.render((edit provider) => with ui.View = edit provider { show(edit @app) })
+  @session.render((edit provider) => with ui.View = edit provider { show(edit @app, :true_color) })
 }
 
 fn Player.screen(edit self) -> Text { @frame().text() }
