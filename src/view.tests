@@ -270,6 +270,11 @@ test "the help and the hints fit a small terminal" {
   expect player.press(escape).contains("Ada, 20 rows")
 }
 
+test "on 100 columns, the help shows a knit as the scarf does" {
+  var player = Player.new(100)
+  expect player.screen().contains("vvvv") and player.press("?").contains("v  a knit")
+}
+
 fn Player.ways(self) -> List<Ways> {
   @app.circle.knitters.map(knitter => Ways { habits: knitter.habits, turn: knitter.turn })
 }
