@@ -275,6 +275,17 @@ test "on 100 columns, the help shows a knit as the scarf does" {
   expect player.screen().contains("vvvv") and player.press("?").contains("v  a knit")
 }
 
+test "on a screen of any width, the help shows every stitch at the size that the scarf does" {
+  var player = Player.new(each(80..=130))
+  cast_on = cells_of(player.frame())[3]
+  zoom = cast_on.count(cell => cell.style.background is not :usual) / 29
+  expect loops_on(cast_on, zoom).size == 29
+
+  _ = player.press("?")
+  legend = cells_of(player.frame()).flat_map(line => loops_on(line, zoom))
+  expect legend.map(key => key.look) == Look.all
+}
+
 fn Player.ways(self) -> List<Ways> {
   @app.circle.knitters.map(knitter => Ways { habits: knitter.habits, turn: knitter.turn })
 }
