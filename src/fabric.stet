@@ -11,7 +11,7 @@ const left_margin = 5
 const right_margin = 1
 
 // A loop is drawn two columns wide if there's room for that.
-type Zoom = Int where 1 <= it <= 2
+pub type Zoom = Int where 1 <= it <= 2
 
 // Unlike ASCII's slashes, these reach the corners of their cells, so a cable's strands join up.
 const slant = "\u{2571}"
@@ -30,17 +30,25 @@ table texture(look: Look) -> Texture {
   :bobble => Texture { small: "●", large: "◖◗", ink: 160, ground: 88 }
 }
 
-fn zoom(frame: Frame) -> Zoom {
-  if frame.columns >= left_margin + 2 * max_width + right_margin { 2 } else { 1 }
+// Returns the size of the loops in a scarf that has this many columns to itself.
+pub fn zoom_for(columns: Int) -> Zoom {
+  if columns >= left_margin + 2 * max_width + right_margin { 2 } else { 1 }
 }
 
 // Returns the first column of a centered row of this many loops.
 fn left_edge(frame: Frame, loops: Size) -> Int {
   middle = left_margin + (frame.columns - left_margin - right_margin) / 2
-  middle - loops * zoom(frame) / 2
+  middle - loops * zoom_for(frame.columns) / 2
 }
 
-pub fn draw_loop(edit frame: Frame, column: Int, line: Int, knitted: Loop, support: ColorSupport) {
+pub fn draw_loop(
+  edit frame: Frame,
+  column: Int,
+  line: Int,
+  knitted: Loop,
+  zoom: Zoom,
+  support: ColorSupport,
+) {
   shape = texture(knitted.look)
 
   // Sixteen colors have no light and shadow, so a mark would vanish into a ground of its own dye.
@@ -54,19 +62,20 @@ pub fn draw_loop(edit frame: Frame, column: Int, line: Int, knitted: Loop, suppo
     }
   }
 
-  frame.put(column, line, if zoom(frame) == 2 { shape.large } else { shape.small }, style)
+  frame.put(column, line, if zoom == 2 { shape.large } else { shape.small }, style)
 }
 
 // Fills the frame with row `top` and those before it.
 pub fn draw_rows(edit frame: Frame, scarf: Scarf, top: Size, support: ColorSupport) {
   require top < scarf.rows.size
 
+  zoom = zoom_for(frame.columns)
   for line in 0..min(frame.rows, top + 1) {
     number = top - line
     loops = loops_of(scarf.rows[number].stitches)
     start = left_edge(frame, loops.size)
     for at, knitted in loops {
-      draw_loop(edit frame, start + at * zoom(frame), line, knitted, support)
+      draw_loop(edit frame, start + at * zoom, line, knitted, zoom, support)
     }
 
     if number > 0 and number % 10 == 0 { frame.put(0, line, "{number}", Style { dim: true }) }
@@ -78,8 +87,8 @@ pub fn draw_rows(edit frame: Frame, scarf: Scarf, top: Size, support: ColorSuppo
     start = left_edge(frame, cast_on.size)
     for at, knitted in cast_on {
       style = Style { color: tint(knitted.dye) }
-      frame.put(start + at * zoom(frame), top + 1, "│", style)
-      frame.put(start + at * zoom(frame), top + 2, if at % 2 == 0 { "│" } else { "╵" }, style)
+      frame.put(start + at * zoom, top + 1, "│", style)
+      frame.put(start + at * zoom, top + 2, if at % 2 == 0 { "│" } else { "╵" }, style)
     }
   }
 }
@@ -102,11 +111,12 @@ pub fn draw_stretch(edit frame: Frame, scarf: Scarf, picked: Stretch, support: C
 
 // Draws a needle that's as long as the widest scarf, with these loops on it.
 pub fn draw_needle(edit frame: Frame, loops: [Loop]) {
-  shaft = "━".repeat(max_width * zoom(frame))
+  zoom = zoom_for(frame.columns)
+  shaft = "━".repeat(max_width * zoom)
   frame.put(left_edge(frame, max_width) - 1, 0, "●{shaft}╸", Style { color: tint(:brown, 140) })
 
   start = left_edge(frame, loops.size)
   for at, held in loops {
-    frame.put(start + at * zoom(frame), 0, "╂", Style { color: tint(held.dye, 115) })
+    frame.put(start + at * zoom, 0, "╂", Style { color: tint(held.dye, 115) })
   }
 }

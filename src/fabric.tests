@@ -34,13 +34,13 @@ test "every loop is drawn in its own yarn, at either size" {
   knitted = Loop { look: each(Look.all), dye: each(Dye.all) }
   (columns, size) = each((46, 1), (86, 2))
   var frame = Frame.new((columns, 1))
-  draw_loop(edit frame, 5, 0, knitted, :true_color)
+  draw_loop(edit frame, 5, 0, knitted, size, :true_color)
   expect loops_on(cells_of(frame)[0], size) == [knitted]
 }
 
 fn shown(knitted: Loop, support: ColorSupport) -> Cell {
   var frame = Frame.new((46, 1))
-  draw_loop(edit frame, 0, 0, knitted, support)
+  draw_loop(edit frame, 0, 0, knitted, 1, support)
   on_terminal(frame, support)[0]
 }
 

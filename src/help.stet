@@ -2,7 +2,7 @@
 import colors { ColorSupport }
 import extra/term_ui as ui
 import extra/tui { Frame, Style }
-import ./fabric
+import ./fabric { Zoom }
 import ./habit { narrow_below, wide_above }
 import ./scarf { max_width }
 import ./stitch { Look, Loop }
@@ -21,7 +21,8 @@ const keys = """
 const legend_columns = 4
 const legend_width = 18
 
-pub fn show(support: ColorSupport) {
+// `zoom` is the scarf's, so that the legend has the same signs.
+pub fn show(zoom: Zoom, support: ColorSupport) {
   ui.panel("The Endless Valley Scarf", height: :fill, gap: 1, padding: (1, 0), () => {
     ui.text(
       "The knitters take turns. Each works along the row below from left to right, and makes every "
@@ -31,14 +32,14 @@ pub fn show(support: ColorSupport) {
         + "and a needle holds {max_width}."
     )
     ui.text(keys)
-    ui.canvas(height: :fixed(2), (edit frame) => draw_legend(edit frame, support))
+    ui.canvas(height: :fixed(2), (edit frame) => draw_legend(edit frame, zoom, support))
   })
 }
 
-fn draw_legend(edit frame: Frame, support: ColorSupport) {
+fn draw_legend(edit frame: Frame, zoom: Zoom, support: ColorSupport) {
   for at, look in Look.all {
     (column, line) = (at % legend_columns * legend_width, at / legend_columns)
-    fabric.draw_loop(edit frame, column, line, Loop { look, dye: :teal }, support)
+    fabric.draw_loop(edit frame, column, line, Loop { look, dye: :teal }, zoom, support)
     frame.put(column + 3, line, words.noun(:look(look)), Style {})
   }
 }

@@ -21,7 +21,7 @@ pub fn show(edit app: App, support: ColorSupport) {
   if app.is_knitting() and ui.every("row", app.pace.row_time) { app.knit_row() }
 
   if app.mode is :reading_help {
-    help.show(support)
+    ui.with_size((columns, _) => help.show(fabric.zoom_for(columns - panel.width), support))
   } else {
     ui.row(height: :fill, () => {
       ui.column(width: :fill, () => show_scarf(app, support))
