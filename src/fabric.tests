@@ -62,6 +62,20 @@ test "the fringe is in the yarn of the cast-on" {
   expect dyes_marked(cells_of(frame)[1], "│") == [dye, dye, dye]
 }
 
+fn widest_scarf(rows: Int) -> Scarf {
+  var widest = Scarf.cast_on(40, :red)
+  full = row(List.filled(40, Kind.knit))
+  for _ in 0..rows { widest.add(full) }
+  widest
+}
+
+test "the cursor on row 10,000 covers no stitch of the widest scarf" {
+  var frame = Frame.new((46, 1))
+  picked = Stretch { anchor: 10_000, cursor: 10_000 }
+  draw_stretch(edit frame, widest_scarf(10_000), picked, :true_color)
+  expect frame.text().count("v") == 40
+}
+
 const numbered_rows = 60
 
 // Each row spells its own number in binary, with a purl for a 1.
