@@ -76,6 +76,31 @@ test "the cursor on row 10,000 covers no stitch of the widest scarf" {
   expect frame.text().count("v") == 40
 }
 
+test "however long the scarf, every stitch shows, and a margin has its row's number or its end" {
+  widest = widest_scarf(100_020)
+  for (columns, zoom) in [(46, 1), (47, 1), (48, 1), (60, 1), (86, 2), (88, 2), (99, 2)] {
+    for cursor in [10, 999, 1000, 9999, 10_000, 12_345, 99_999, 100_000, 100_007] {
+      var frame = Frame.new((columns, 20))
+      draw_stretch(edit frame, widest, Stretch { anchor: 1, cursor }, :true_color)
+      for age, line in cells_of(frame) {
+        expect loops_on(line, zoom).size == 40
+
+        number = cursor + 10 - age
+        room = line.find_where(cell => cell.style.background is not :usual) else panic("no loops")
+        margin = line[..room].map(cell => cell.mark).join("")
+        label = if number == cursor { "{number}▶" } else { "{number}" }
+        if number != cursor and number % 10 != 0 {
+          expect margin.is_blank()
+        } else if label.char_count() <= room {
+          expect margin.trim() == label
+        } else {
+          expect margin.starts_with("…") and label.ends_with(margin.trim_prefix("…"))
+        }
+      }
+    }
+  }
+}
+
 const numbered_rows = 60
 
 // Each row spells its own number in binary, with a purl for a 1.
