@@ -22,6 +22,7 @@
 - Editing a habit or teaching a lesson hands that knitter the scarf, and starts her turn afresh. Undo doesn't unravel what she has knitted.
 - Being asked to keep the scarf is personal. It ends when the scarf is handed to another knitter.
 - A new habit goes before the selected one.
+- A row number that's too long for the margin shows just its end, as in `…0010`. The panel and the status line give it in full.
 - The knitters wait while a stretch is being picked.
 - Instructions are for knitting flat. They number their rows from 1 and start on the right side, wherever the stretch starts.
 - If a file's name is taken, the new one gets a number, as in `scarf-1-3.2.txt`.

@@ -65,6 +65,14 @@ pub fn draw_loop(
   frame.put(column, line, if zoom == 2 { shape.large } else { shape.small }, style)
 }
 
+// Writes in the left margin. A label that would reach the widest scarf loses its first digits.
+fn draw_label(edit frame: Frame, line: Int, label: Str, style: Style) {
+  room = max(left_edge(frame, max_width), left_margin)
+  marks = label.char_list()
+  shown = if marks.size <= room { marks } else { ['…'] + marks.last_items(room - 1) }
+  frame.put(0, line, shown.map(mark => "{mark}").join(""), style)
+}
+
 // Fills the frame with row `top` and those before it.
 pub fn draw_rows(edit frame: Frame, scarf: Scarf, top: Size, support: ColorSupport) {
   require top < scarf.rows.size
@@ -78,7 +86,9 @@ pub fn draw_rows(edit frame: Frame, scarf: Scarf, top: Size, support: ColorSuppo
       draw_loop(edit frame, start + at * zoom, line, knitted, zoom, support)
     }
 
-    if number > 0 and number % 10 == 0 { frame.put(0, line, "{number}", Style { dim: true }) }
+    if number > 0 and number % 10 == 0 {
+      draw_label(edit frame, line, "{number}", Style { dim: true })
+    }
   }
 
   // The cast-on ends in a fringe.
@@ -103,7 +113,7 @@ pub fn draw_stretch(edit frame: Frame, scarf: Scarf, picked: Stretch, support: C
     number = top - line
     if picked.has(number) { frame.put(frame.columns - right_margin, line, "┃", style) }
     if number == picked.cursor {
-      frame.put(0, line, "{number}▶", style)
+      draw_label(edit frame, line, "{number}▶", style)
       frame.put(frame.columns - right_margin, line, "◀", style)
     }
   }
