@@ -253,6 +253,15 @@ test "a save that fails says why, and can be tried again" {
   expect player.press("\r").contains("Saved as scarf-1-3.txt")
 }
 
+test "a save that fails again says why again" {
+  Fs.free_bytes = 0
+  var player = Player.new()
+  _ = player.press("...s\r")
+  _ = player.wait(7900ms)
+  _ = player.press("\r")
+  expect player.wait(200ms).contains("Not saved")
+}
+
 test "nothing is saved before the first row, or after Esc" {
   var player = Player.new()
   expect player.press("s").contains("Nothing has been knitted yet.")
