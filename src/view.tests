@@ -262,6 +262,21 @@ test "a save that fails again says why again" {
   expect player.wait(200ms).contains("Not saved")
 }
 
+test "every notice shows for eight seconds, whichever came before it, and however long ago" {
+  var player = Player.new()
+  _ = player.press(" ")
+  notices = [("s", "Nothing has"), (".s\r", "Not saved"), (".s\r", "Saved as")]
+  earlier = each(0..3)
+  for (at, time) in [(earlier, each(20ms, 4s, 7980ms, 9s)), (each(earlier..3), 7980ms)] {
+    (keys, notice) = notices[at]
+    Fs.free_bytes = if notice == "Not saved" { 0 } else { 100_000 }
+    expect player.press(keys).contains(notice)
+    expect player.wait(time).contains(notice) == (time < 8s)
+  }
+
+  expect player.wait(40ms).contains("wide, paused")
+}
+
 test "nothing is saved before the first row, or after Esc" {
   var player = Player.new()
   expect player.press("s").contains("Nothing has been knitted yet.")
