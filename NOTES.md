@@ -25,5 +25,6 @@
 - A row number that's too long for the margin shows just its end, as in `…0010`. The panel and the status line give it in full.
 - The knitters wait while a stretch is being picked.
 - Instructions are for knitting flat. They number their rows from 1 and start on the right side, wherever the stretch starts.
+- What came of a save is shown for 8 seconds. After a failure the stretch is still picked, so it can be tried again.
 - If a file's name is taken, the new one gets a number, as in `scarf-1-3.2.txt`.
 - The scarf and the habits last until the program ends, and only saved instructions outlive it. Every row is kept in memory: knitting and saving 150,000 rows, which is half a day at the usual pace, took about 80 MB.

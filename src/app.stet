@@ -38,8 +38,9 @@ pub type App {
   // The knitter who's being tended, and the position in her list of habits.
   pub readonly seat: Seat = 0,
   pub readonly cursor: Size = 0,
-  // What became of the last attempt to save.
-  pub notice: Text = "",
+  // What became of the last attempt to save. The count tells a repeat from the one before it.
+  pub readonly notice: Text = "",
+  pub readonly notices_given: Size = 0,
   past: List<Memory> = [],
 }
   // The habit that's being edited exists, and so do the rows that are being picked.
@@ -204,9 +205,16 @@ pub fn App.open_help(edit self) { @mode = :reading_help }
 
 pub fn App.go_back(edit self) { @mode = :tending }
 
+fn App.tell(edit self, take notice: Text) {
+  @notice = notice
+  @notices_given += 1
+}
+
+pub fn App.clear_notice(edit self) { @notice.clear() }
+
 pub fn App.start_picking(edit self) {
   newest = RowNumber.of(@circle.scarf.newest()) else {
-    @notice = "Nothing has been knitted yet."
+    @tell("Nothing has been knitted yet.")
     return
   }
 
@@ -233,10 +241,10 @@ pub fn App.save(edit self) {
 
   :picking(picked) = @mode else return
   name = saving.save(@circle.scarf, picked) catch e {
-    @notice = "Not saved: {e}"
+    @tell("Not saved: {e}")
     return
   }
 
-  @notice = "Saved as {name}"
+  @tell("Saved as {name}")
   @go_back()
 }

@@ -81,7 +81,7 @@ fn show_scarf(app: App, support: ColorSupport) {
 fn show_status(edit app: App) {
   if not app.notice.is_empty() {
     ui.label(app.notice, style: Style { color: :yellow, bold: true })
-    if ui.after(app.notice, notice_time) { app.notice.clear() }
+    if ui.after("notice {app.notices_given}", notice_time) { app.clear_notice() }
     return
   }
 
