@@ -166,6 +166,16 @@ test "a scarf that's one stitch wide is cast on and bound off" {
     """)
 }
 
+test "a bobble ends as one stitch, and the join beside a right gap leans left" {
+  var scarf = Scarf.cast_on(2, :teal)
+  kinds: List<Kind> = each([:bobble, :bobble], [:gap_right])
+  for _ in 0..2 {
+    scarf.add(Row { stitches: kinds.map(kind => Stitch { kind, dye: :teal }) })
+  }
+
+  expect_same_fabric(scarf, 1, 2)
+}
+
 test "a sampler of every stitch is written out in full" {
   var scarf = Scarf.cast_on(20, :teal)
   scarf.add(Row { stitches: List.filled(20, Stitch { kind: :purl, dye: :pink }) })

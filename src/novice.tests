@@ -60,6 +60,13 @@ fn travel(from: Int, to: Int) -> Lean {
   if to < from { :left } else { :right }
 }
 
+// A bobble starts as three loops in one, and stays three unless she's told to join them.
+fn Needles.make_bobble(edit self, meaning: Str) {
+  expect meaning.contains("three stitches in one") and meaning.ends_with("to the right side")
+  at = @next_loop()
+  for _ in 0..if meaning.contains("three together") { 1 } else { 3 } { @make(:bobble, [at]) }
+}
+
 // Does what an abbreviation is said to mean. She gives up at a sentence that she doesn't know.
 pub fn Needles.follow(edit self, meaning: Str) {
   match meaning.replace(",", "").words().list() {
@@ -75,12 +82,12 @@ pub fn Needles.follow(edit self, meaning: Str) {
       @make(:hole, [])
       @make(@face(last), [at])
     }
-    // On its knit face, a plain join leans right, and one that's slipped first leans left.
+    // On its knit face, a plain join leans right. One that's slipped first leans left, unless the
+    // loops were slipped as one, which swaps them.
     [verb, count, "together"] => @join(verb, count, :right)
-    ["slip", count, "knitwise", "and", verb, "them", "together", "through", "the", "back"] =>
-      @join(verb, count, :left)
-    ["make", "a", "bobble", ..] if meaning.ends_with("in one, and push it to the right side") =>
-      @make(:bobble, [@next_loop()])
+    ["slip", count, "knitwise", .., verb, "them", "together", "through", "the", "back"] =>
+      @join(verb, count, if meaning.contains("one at a time") { :left } else { :right })
+    ["make", "a", "bobble", ..] => @make_bobble(meaning)
     ["hold", .., step, "then", verb, "the", "held", "one"] => {
       where_held = meaning.trim_prefix("hold one on a cable needle ").cut(',').0
       @cross(where_held, step, verb)
