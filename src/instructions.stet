@@ -17,9 +17,9 @@ table Term | short: Str | meaning: Str {
   p2tog    | "p2tog"    | "purl two together"
   k3tog    | "k3tog"    | "knit three together"
   p3tog    | "p3tog"    | "purl three together"
-  ssk      | "ssk"      | "slip two knitwise, and knit them together through the back"
-  ssp      | "ssp"      | "slip two knitwise, and purl them together through the back"
-  mb       | "MB"       | "make a bobble of three stitches in one, and push it to the right side"
+  ssk      | "ssk"      | "slip two knitwise one at a time, put them back, and knit them together through the back"
+  ssp      | "ssp"      | "slip two knitwise one at a time, put them back, and purl them together through the back"
+  mb       | "MB"       | "bobble: knit, yarn over and knit into one stitch; turn; purl three; turn; knit three together; push it to the right side"
   lpc      | "LPC"      | "hold one on a cable needle in front, p1, then knit the held one"
   rpc      | "RPC"      | "hold one on a cable needle behind, k1, then purl the held one"
   rc       | "RC"       | "hold one on a cable needle behind, k1, then knit the held one"

@@ -200,9 +200,9 @@ test "a sampler of every stitch is written out in full" {
       p2tog purl two together
       k3tog knit three together
       p3tog purl three together
-      ssk   slip two knitwise, and knit them together through the back
-      ssp   slip two knitwise, and purl them together through the back
-      MB    make a bobble of three stitches in one, and push it to the right side
+      ssk   slip two knitwise one at a time, put them back, and knit them together through the back
+      ssp   slip two knitwise one at a time, put them back, and purl them together through the back
+      MB    bobble: knit, yarn over and knit into one stitch; turn; purl three; turn; knit three together; push it to the right side
       LPC   hold one on a cable needle in front, p1, then knit the held one
       RPC   hold one on a cable needle behind, k1, then purl the held one
       RC    hold one on a cable needle behind, k1, then knit the held one

@@ -60,11 +60,23 @@ fn travel(from: Int, to: Int) -> Lean {
   if to < from { :left } else { :right }
 }
 
-// A bobble starts as three loops in one, and stays three unless she's told to join them.
-fn Needles.make_bobble(edit self, meaning: Str) {
-  expect meaning.contains("three stitches in one") and meaning.ends_with("to the right side")
+// She's left with as many loops as the steps leave, and has to end up facing the way she began.
+fn Needles.make_bobble(edit self, steps: Str) {
+  var loops = 0, turns = 0, is_pushed = false
+  for step in steps.split_text("; ") {
+    match step {
+      "knit, yarn over and knit into one stitch" if loops == 0 => loops = 3
+      "turn" => turns += 1
+      "purl three" if loops == 3 => {}
+      "knit three together" if loops == 3 => loops = 1
+      "push it to the right side" => is_pushed = true
+      else => panic("she can't {step}")
+    }
+  }
+
+  expect turns % 2 == 0 and is_pushed
   at = @next_loop()
-  for _ in 0..if meaning.contains("three together") { 1 } else { 3 } { @make(:bobble, [at]) }
+  for _ in 0..loops { @make(:bobble, [at]) }
 }
 
 // Does what an abbreviation is said to mean. She gives up at a sentence that she doesn't know.
@@ -87,7 +99,7 @@ pub fn Needles.follow(edit self, meaning: Str) {
     [verb, count, "together"] => @join(verb, count, :right)
     ["slip", count, "knitwise", .., verb, "them", "together", "through", "the", "back"] =>
       @join(verb, count, if meaning.contains("one at a time") { :left } else { :right })
-    ["make", "a", "bobble", ..] => @make_bobble(meaning)
+    ["bobble:", ..] => @make_bobble(meaning.trim_prefix("bobble: "))
     ["hold", .., step, "then", verb, "the", "held", "one"] => {
       where_held = meaning.trim_prefix("hold one on a cable needle ").cut(',').0
       @cross(where_held, step, verb)
