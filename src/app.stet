@@ -1,12 +1,14 @@
 // The state of the interface, and what the user can do to it. It knows nothing about the screen.
+import ./basket { moves_in }
 import ./circle { Circle, Knitter, Seat, Turn, circle_size }
 import ./editor { Field, Step }
-import ./habit { Habit, Move }
+import ./habit { Habit, Move, follows_habits }
 import ./lesson { Lesson }
 import ./saving
 import ./stretch { RowNumber, Stretch }
 import ./valley { SheepId }
 import ./village
+import ./yarn { Ball }
 
 pub table Pace | row_time: Duration {
   dozy         | 1200ms
@@ -46,6 +48,8 @@ pub type App {
   // The habit that's being edited exists, and so do the rows that are being picked.
   claim if @mode is :editing(_) { @cursor < @circle.knitters[@seat].habits.size }
   claim if @mode is :picking(picked) { picked.last() < @circle.scarf.rows.size }
+  // Whoever's habit is being edited has the scarf.
+  claim if @mode is :editing(_) { @circle.holder == @seat }
   // Nothing that the user does changes or loses a row, and only knitting adds one.
   claim every method { @circle.scarf.rows.starts_with(old @circle.scarf.rows) }
   claim every method except [knit_row] { @circle.scarf.rows == old @circle.scarf.rows }
@@ -67,6 +71,21 @@ pub fn App.knit_row(edit self) {
   // The knitting never gets stuck.
   claim terminates
   claim @circle.scarf.rows.size == (old @circle).scarf.rows.size + 1
+
+  // The row is knitted by whoever had the scarf, at the point of her turn that she had reached.
+  spec was = old @circle
+  claim follows_habits(
+    moves_in(@circle.scarf.rows[was.scarf.rows.size].stitches),
+    was.knitters[was.holder].habits,
+    was.scarf.on_needle(),
+    was.beat(),
+  )
+
+  // Her neighbor is next, unless she was asked to keep it or a habit of hers is being edited.
+  spec is_over = was.rows_done + 1 >= was.knitters[was.holder].turn
+  spec keeps = old @is_kept or old @mode is :editing(_)
+  claim @circle.rows_done == if is_over { 0 } else { was.rows_done + 1 }
+  claim @circle.holder == if is_over and not keeps { (was.holder + 1) % 4 } else { was.holder }
 
   @circle.knit_row(keeps: @is_kept or @mode is :editing(_))
 }
@@ -91,7 +110,16 @@ pub fn App.select_habit(edit self, at: Size) {
 }
 
 // Shears this sheep for the selected knitter.
-pub fn App.give_fleece(edit self, sheep: SheepId) { @circle.give_fleece(@seat, sheep) }
+pub fn App.give_fleece(edit self, sheep: SheepId) {
+  spec wool = (old @circle).valley.flock[sheep]
+  claim @circle.knitters[old @seat].basket.ball(wool.dye.shade)
+    == Ball { dye: wool.dye, length: wool.fleece }
+  claim every seat in 0..circle_size {
+    seat == old @seat or @circle.knitters[seat].basket == (old @circle).knitters[seat].basket
+  }
+
+  @circle.give_fleece(@seat, sheep)
+}
 
 fn App.memory(self) -> Memory {
   Memory { seat: @seat, habits: @knitter().habits, turn: @knitter().turn, cursor: @cursor }
@@ -128,8 +156,8 @@ pub fn App.add_habit(edit self) {
 fn App.open_editor(edit self) {
   proved require @has_habit()
 
-  @mode = :editing(:stitch)
   @start_her_turn()
+  @mode = :editing(:stitch)
 }
 
 // Hands the selected knitter the scarf. If another was keeping it, that's over.
@@ -181,6 +209,9 @@ pub fn App.change_turn(edit self, step: Step) {
 
 // Has the selected knitter keep the scarf, or pass it on again if she was keeping it.
 pub fn App.toggle_keeping(edit self) {
+  claim @circle.holder == old @seat
+  claim @is_kept != (old @is_kept and (old @circle).holder == old @seat)
+
   @is_kept = not (@is_kept and @circle.holder == @seat)
   if @circle.holder != @seat { @circle.hand_to(@seat) }
 }

@@ -63,6 +63,12 @@ pub fn Circle.knit_row(edit self, keeps: Bool = false) {
     seat == old @holder or @knitters[seat].basket == (old @knitters)[seat].basket
   }
 
+  // Knitting changes nobody's ways.
+  claim every seat in 0..circle_size {
+    @knitters[seat].habits == (old @knitters)[seat].habits
+      and @knitters[seat].turn == (old @knitters)[seat].turn
+  }
+
   // She knits her whole turn, and then it's her neighbor's.
   spec is_over = old @rows_done + 1 >= (old @knitters)[old @holder].turn
   claim @rows_done == if is_over { 0 } else { old @rows_done + 1 }
