@@ -3,7 +3,7 @@ part basket_proof
 
 import ./habit { Move, loops_left, loops_taken }
 import ./stitch { Stitch, left_by, taken_by }
-import ./valley { SheepId, Valley, shortest_fleece }
+import ./valley { SheepId, Valley, is_only_shorn, shortest_fleece }
 import ./yarn { Ball, Dye, Shade }
 
 // A ball that a sheep has supplied, in place of one that was `spent`.
@@ -29,6 +29,7 @@ pub fn Basket.ball(self, shade: Shade) -> Ball {
 pub fn Basket.refill(edit self, edit valley: Valley, sheep: SheepId) -> Delivery {
   spec wool = (old valley).flock[sheep]
   claim @ball(wool.dye.shade) == Ball { dye: wool.dye, length: wool.fleece }
+  claim is_only_shorn(old valley, valley)
 
   ball = valley.shear(sheep)
   spent = @ball(ball.dye.shade).dye
@@ -57,6 +58,8 @@ pub fn Basket.work(edit self, move: Move, edit valley: Valley) -> (Stitch, Deliv
   claim every shade: Shade {
     is_worked(result.0, shade, old self, old valley, self, valley)
   }
+
+  claim is_only_shorn(old valley, valley)
 
   var delivery: Delivery? = none
   if @ball(move.shade).length < move.kind.leaves {
@@ -123,6 +126,7 @@ pub fn Basket.work_all(edit self, moves: [Move], edit valley: Valley) -> (List<S
   claim moves_in(result.0) == moves
   claim taken_by(result.0) == loops_taken(moves) and left_by(result.0) == loops_left(moves)
   claim uses_own_yarn(result.0, old self, old valley, self)
+  claim is_only_shorn(old valley, valley)
 
   var stitches = List<Stitch>(), latest: Delivery? = none
   for at, move in moves {

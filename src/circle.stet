@@ -2,7 +2,7 @@
 import ./basket { Basket, Delivery, moves_in, uses_own_yarn }
 import ./habit { Beat, Habit, follows_habits, plan_row }
 import ./scarf { Row, Scarf, Width }
-import ./valley { SheepId, Valley }
+import ./valley { SheepId, Valley, flock_size, grown }
 import ./yarn { Ball, Shade }
 
 pub const circle_size = 4
@@ -61,6 +61,12 @@ pub fn Circle.knit_row(edit self, keeps: Bool = false) {
   )
   claim every seat in 0..circle_size {
     seat == old @holder or @knitters[seat].basket == (old @knitters)[seat].basket
+  }
+
+  // Every fleece grows, from where it was or from being shorn.
+  claim every id in 0..flock_size {
+    @valley.flock[id].fleece == grown((old @valley).flock[id].fleece)
+      or @valley.flock[id].fleece == grown(90)
   }
 
   // Knitting changes nobody's ways.

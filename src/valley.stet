@@ -39,8 +39,22 @@ pub fn Valley.new(seed: Int) -> Valley {
   Valley { flock, rng: random.new(seed) }
 }
 
+// The numbers are spelled out, so that one slip can't change both this and the code.
+pub spec fn grown(fleece: Int) -> Int {
+  if fleece < 592 { fleece + 8 } else { 600 }
+}
+
+// Each sheep is as it `was`, or has just been shorn.
+pub spec fn is_only_shorn(was: Valley, now: Valley) -> Bool {
+  every id in 0..flock_size { now.flock[id] == was.flock[id] or now.flock[id].fleece == 90 }
+}
+
 // Lets the time of one row go by.
 pub fn Valley.graze(edit self) {
+  claim every id in 0..flock_size {
+    @flock[id].dye == (old @flock)[id].dye and @flock[id].fleece == grown((old @flock)[id].fleece)
+  }
+
   for id in 0..flock_size {
     @flock[id].fleece = min(@flock[id].fleece + growth_per_row, longest_ball)
   }
