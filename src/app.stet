@@ -269,6 +269,7 @@ pub fn App.save(edit self) {
   }
 
   claim @mode == old @mode or saving.save returned _
+  claim before App.tell(_, notice) { notice.starts_with("Not saved") or saving.save returned _ }
 
   :picking(picked) = @mode else return
   name = saving.save(@circle.scarf, picked) catch e {

@@ -79,6 +79,10 @@ fn has_term(line: Line, term: Term) -> Bool {
 pub fn write(scarf: Scarf, first: Size, last: Size) -> Text {
   require 1 <= first <= last < scarf.rows.size
 
+  // It asks for the lines of this very stretch, and of no other.
+  claim lines_for(scarf, first, last) returned _
+  claim lines_for.calls.size == 1
+
   lines = lines_for(scarf, first, last)
   dyes = Dye.all.filter(dye => lines.any(line => has_dye(line, dye)))
   var text = """

@@ -11,7 +11,9 @@ pub fn save(scarf: Scarf, stretch: Stretch) -> Text {
   // Whatever is written is this stretch's instructions, and a name is only returned once it's
   // saved.
   claim before io.save_new(_, written, _) {
-    written == instructions.write(scarf, stretch.first(), stretch.last()).bytes
+    first = min(stretch.anchor, stretch.cursor)
+    last = max(stretch.anchor, stretch.cursor)
+    written == instructions.write(scarf, first, last).bytes
   }
 
   claim if succeeds { last save_if_free(result, _) returned true }
