@@ -16,6 +16,9 @@ import ./view
 // Saving never overwrites a file: the only thing that's done to files is to make a new one.
 claim never uses files except [io.save_new]
 
+// And only the command that saves a stretch gets to make one.
+claim never uses files except [App.save]
+
 // Tend a scarf that knits itself.
 data Options {
   seed: Int?,  // decides where the sheep wander, so that a scarf can be knitted again
