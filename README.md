@@ -37,18 +37,19 @@ A stretch is saved in the current folder, under a name such as `scarf-1-3.txt`. 
 - Each stitch is chosen by the first of its knitter's habits that matches, or is a plain knit if none does. That includes what each condition matches, and that a habit sees the loops of the newest row, in order and in their own colors. Which loops each kind of stitch takes and leaves is only tested.
 - Every row uses exactly the stitches that the row before it left.
 - Whatever the habits, knitting a row comes to an end and adds one row, and the scarf stays from 1 to 40 stitches wide. That the timer keeps asking for rows is only tested.
-- When a knitter has done her turn, the scarf goes to her neighbor, unless she's keeping it. A request to keep it never passes to another knitter.
+- When a knitter has done her turn, the scarf goes to her neighbor, unless she's keeping it or a habit of hers is being edited. Only the selected knitter can be asked to keep it, and that request never passes to another. Knitting never changes anyone's habits or turn.
 - No key or timer changes or drops a row that's been knitted.
-- When the circle knits a row, each stitch comes from its knitter's own ball for as long as that lasts, and then from the fleece of the woolliest sheep with another color of that shade. Her balls shorten by just what she knitted, and nobody else's change. Shearing a sheep for her replaces just her ball of that shade. No other command, such as undo or a lesson, touches anyone's yarn. How fleece grows, and where a shorn sheep wanders, are only tested.
+- When the circle knits a row, each stitch comes from its knitter's own ball for as long as that lasts, and then from the fleece of the woolliest sheep with another color of that shade. Her balls shorten by just what she knitted, and nobody else's change. Shearing a sheep replaces just the selected knitter's ball of that shade. No other command, such as undo or a lesson, touches anyone's yarn.
+- With each row, every fleece grows at the same rate up to a full ball, from where it was or from being shorn. That no sheep is shorn needlessly, and where a shorn one wanders, are only tested.
 - The lines that instructions are written from have exactly the stretch's stitches, in knitting order, with the same counts. Putting them into words is only tested.
-- Saving writes nothing but the instructions for the stretch that's picked, and gives a file's name only once it has been written. How the keys move the stretch, and what the file is called, are only tested.
+- Saving writes nothing but the instructions for the stretch that's picked, and no other command writes a file. Unless one was written, the only message that it can give is "Not saved". How the keys move the stretch, and what the file is called, are only tested.
 - The only thing that's done to files is to create a new one, so none is overwritten. That relies on the file system: on a few, such as some shared folders, another program's file could be replaced if it's created at the same instant.
 - No index, sum or assumption in the program's own code can crash it, short of a count that passes 2^56. That leaves out the terminal library, and running out of memory.
 
 ## What's only tested
 
-- **The instructions' words.** Two readers knit from the text and compare the fabric. One knows the abbreviations. The other does just what the list of meanings says, and checks which loop goes through which, how each join leans and which strand of a cable is on top. Nobody has yet knitted the instructions in wool.
+- **The instructions' words.** Two readers knit from the text and compare the fabric. One knows the abbreviations. The other does just what the list of meanings says, and checks which loop goes through which, how each join leans and which strand of a cable is on top, and that a bobble ends as one stitch. Nobody has yet knitted the instructions in wool.
 - **Saving** on a disk that fails or loses power, and several saves at once.
-- **The screen,** which is read back cell by cell for its stitches, its colors and the marks beside a stretch, and the words that habits are shown in.
+- **The screen,** which is read back cell by cell for its stitches, its colors and the marks beside a stretch, and the words that habits are shown in. Every stitch is checked to be visible with 16, 256 or all colors, and the help's key to match the scarf.
 - **The keys.** Those for habits, lessons, turns, undo and pausing are compared with a plain model, and the rest have examples.
 - **The lessons,** and the patterns that they make.
