@@ -1,11 +1,8 @@
 # Notes
 
 ## Open questions about the spec
-- **Does a habit match if its stitch can't be made?** Here it doesn't, and the next habit is tried. That happens when the stitch needs more of the row below than is left, or when it would put more than 40 stitches on the needle, counting those still to be worked. So a full scarf can't widen at its left edge, even if it would narrow at its right in the same row. The spec gives no widest scarf, but without one, a habit such as "always make two" doubles every row until memory runs out.
-- **What if no habit matches?** The knitter makes a plain knit stitch in her deep yarn.
-- **How is the scarf shared?** It's passed around the circle, and each knitter works whole rows. The spec would also allow each to have her own columns.
-- **Should an endless scarf keep every row?** Here it does, so that any stretch can be saved, and memory grows for as long as the program runs. Knitting and saving 150,000 rows, which is half a day at the usual pace, took about 80 MB. The alternative is to forget the oldest rows, or move them to a file.
-- **Which matters more on a shared folder: a whole file, or never replacing one?** A file is written under a hidden name, and gets its own only when it's whole. On a few file systems that could replace one that another program creates at the same instant, against rule 7. Writing it in place would rule that out, but a crash could then leave half a pattern under the real name.
+- **If y fails for a scarf with no name, and I go back with Esc, should it keep trying?** The ticket says that nothing is written unasked, and also that there's a try every 30 seconds. Here Esc takes the request back. The scarf still has no name, and "Not put away" stays on the screen until q and y succeed.
+- **What's the next free name after a name that I typed with a number?** Here the number is added to the name as it was typed, so `winter-2` goes to winter-2-2.scarf, and `trip-2026` doesn't become trip-2027.scarf. A scarf that was opened as `winter` goes to winter-2.scarf, and from there to winter-3.scarf.
 
 ## Rules that must always hold
 1. Each stitch is chosen by the first of its knitter's habits that matches the row below.
@@ -14,9 +11,15 @@
 4. The knitting never gets stuck, whatever habits I give. The scarf always has a stitch, and always fits on the needle.
 5. A row that's been knitted never changes, and is never lost while the program runs.
 6. Every stitch is made from yarn that its knitter holds, and each new ball comes from a sheep.
-7. Saving never overwrites a file.
+7. Saving instructions never overwrites a file. The only file that's ever replaced is a scarf's own, by that same scarf.
+8. A scarf that's taken up goes on exactly as if it had never been put away. Undo aside, the same keys give the same rows in the same colors.
+9. No crash, failed write or second program loses or changes a row that's been put away.
 
 ## Other rules
+- A habit doesn't match if its stitch needs more of the row below than is left, or would put more than 40 stitches on the needle, counting those still to be worked. The next habit is tried.
+- If no habit matches, the knitter makes a plain knit stitch in her deep yarn.
+- Each knitter works whole rows.
+- Every row is kept, so memory and the scarf's file grow for as long as it's knitted.
 - Habits read the row below from left to right as it's shown, on every row. "Above" is the next stitch to be worked, "after" is the one on its left, and "before" the one on its right. Past an edge, only "anything" matches.
 - A stitch that takes several loops is matched at the leftmost, and no habit is tried above the others. So a cross can step over the middle, and a habit for the middle then misses that row.
 - A habit can also ask for a place in the row, a row of the knitter's turn, or a width. Narrow is under 24 stitches, and wide is over 30. "Every 4th stitch" and the like are counted from the middle.
@@ -29,6 +32,14 @@
 - The knitters wait while a stretch is being picked.
 - Instructions are for knitting flat. They number their rows from 1 and start on the right side, wherever the stretch starts.
 - What came of a save is shown for 8 seconds. After a failure the stretch is still picked, so it can be tried again.
-- If a file's name is taken, the new one gets a number, as in `scarf-1-3.2.txt`.
-- If the program is killed during a save, a hidden file that ends in `.saving~` may be left. It can be deleted.
-- The scarf and the habits last until the program ends, and only saved instructions outlive it.
+- If the name for instructions is taken, the new file gets a number, as in `scarf-1-3.2.txt`.
+- A file is written under a hidden name, and gets its own only when it's whole. On a few shared folders that could replace one that another program writes at the same instant. That's accepted, in spite of rule 7.
+- If the program is killed while it writes, a hidden file that ends in `~` may be left. It can be deleted.
+- A named scarf is put away every 20 seconds if it has changed, and before Ctrl-Z suspends the program. A file that was deleted or changed is noticed at those times and on quitting, even if the scarf hasn't changed.
+- Pausing, the page that's open and the stretch that's picked aren't part of a scarf, and changing them writes nothing.
+- A file that's replaced by an exact copy of itself counts as replaced. One that's only touched doesn't.
+- `.scarf` is an empty name. A link, a folder or a pipe isn't a scarf. A scarf can't be opened on a disk that has no locks.
+- A read-only scarf opens, but isn't put away.
+- If the disk fails only at the very last step, the screen says "Not put away" although the file has the newer scarf, since a power cut could still bring back the older.
+- q asks in the help too, and Esc goes back there. If a try succeeds while the question is open, the question stays.
+- n exits with 0, and Ctrl-C with 130, even if the scarf wasn't put away. For a named scarf, both then say so on standard error.
