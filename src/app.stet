@@ -4,6 +4,7 @@ import ./circle { Circle, Knitter, Seat, Turn, circle_size }
 import ./editor { Field, Step }
 import ./habit { Habit, Move, follows_habits }
 import ./lesson { Lesson }
+import ./parcel { Parcel }
 import ./saving
 import ./stretch { RowNumber, Stretch }
 import ./valley { SheepId }
@@ -65,6 +66,16 @@ pub type App {
   }
 
 pub fn App.new(seed: Int) -> App { App { circle: village.gather(seed) } }
+
+// Returns what's put away. A habit that's being edited is already the knitter's own.
+pub fn App.parcel(self) -> Parcel {
+  Parcel { circle: @circle, pace: @pace, is_kept: @is_kept, seat: @seat, cursor: @cursor }
+}
+
+pub fn App.taken_up(take saved: Parcel) -> App {
+  Parcel { circle, pace, is_kept, seat, cursor } = take saved
+  App { circle, pace, is_kept, seat, cursor, is_paused: true }
+}
 
 // A knitter keeps the scarf while her habit is being edited, so that each change shows at once.
 pub fn App.knit_row(edit self) {

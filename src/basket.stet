@@ -1,6 +1,7 @@
 // A knitter's two balls of yarn, which the sheep replace as they run out.
 part basket_proof
 
+import bytes { Bytes }
 import ./habit { Move, loops_left, loops_taken }
 import ./stitch { Stitch, left_by, taken_by }
 import ./valley { SheepId, Valley, is_only_shorn, shortest_fleece }
@@ -11,6 +12,8 @@ pub data Delivery { sheep: SheepId, spent: Dye, fresh: Dye }
 
 pub type Basket { pub readonly deep: Ball, pub readonly pale: Ball }
   claim @deep.dye.shade is :deep and @pale.dye.shade is :pale
+
+pub Basket is Bytes
 
 pub fn Basket.new(deep: Ball, pale: Ball) -> Basket {
   require deep.dye.shade is :deep, pale.dye.shade is :pale

@@ -1,4 +1,5 @@
 // The circle of knitters, who pass the scarf around and each knit a few rows of it.
+import bytes { Bytes }
 import ./basket { Basket, Delivery, moves_in, uses_own_yarn }
 import ./habit { Beat, Habit, follows_habits, plan_row }
 import ./scarf { Row, Scarf, Width }
@@ -27,6 +28,10 @@ pub type Circle {
 }
   // A row that's been knitted never changes, and is never lost.
   claim every method { @scarf.rows.starts_with(old @scarf.rows) }
+  // The rows of her turn are in the scarf.
+  claim @rows_done < @scarf.rows.size
+
+pub Circle is Bytes
 
 pub fn Circle.new(take knitters: [Knitter; circle_size], width: Width, seed: Int) -> Circle {
   scarf = Scarf.cast_on(width, knitters[0].basket.deep.dye)

@@ -1,4 +1,5 @@
 // The scarf, which only ever grows by a row that fits onto the one below.
+import bytes { Bytes }
 import ./stitch { Loop, Stitch, left_by, loops_from, loops_of, taken_by }
 import ./yarn { Dye }
 
@@ -18,6 +19,8 @@ pub type Scarf { pub readonly rows: List<Row> }
   claim every at in 1..@rows.size {
     taken_by(@rows[at].stitches) == left_by(@rows[at - 1].stitches)
   }
+
+pub Scarf is Bytes
 
 pub fn Scarf.cast_on(width: Width, dye: Dye) -> Scarf {
   Scarf { rows: [Row { stitches: List.filled(width, Stitch { kind: :knit, dye }) }] }

@@ -48,6 +48,16 @@ pub fn Kind.looks(self) -> List<Look> {
 
 pub data Stitch { kind: Kind, dye: Dye }
 
+// A scarf's file has millions of stitches, so each is written as one number. That comes from the
+// positions of its kind and its dye, so add new ones at the ends of their tables.
+pub Stitch is StandIn {
+  fn stand_in(self) -> u8 { u8(Int(@kind) * 16 + Int(@dye)) }
+
+  fn from_stand_in(take code: u8) -> Stitch? {
+    Stitch { kind: try Kind.all.get(code / 16), dye: try Dye.all.get(code % 16) }
+  }
+}
+
 // How many loops of the row below these stitches use.
 pub spec fn taken_by(stitches: [Stitch]) -> Int { stitches.sum(stitch => stitch.kind.takes) }
 

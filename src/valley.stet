@@ -1,4 +1,5 @@
 // The sheep. Each one's fleece takes the color of the plant that it's grazing on.
+import bytes { Bytes }
 import random
 import ./yarn { Ball, Dye, Shade, longest_ball }
 
@@ -26,6 +27,8 @@ pub type Valley { pub readonly flock: List<Sheep>, rng: random.Rng }
   claim every id in 0..flock_size {
     every other in 0..id { @flock[other].dye != @flock[id].dye }
   }
+
+pub Valley is Bytes
 
 pub fn Valley.new(seed: Int) -> Valley {
   flock: List<Sheep> = [
