@@ -1,0 +1,183 @@
+// A scarf's own file in the working folder.
+//
+// The program holds a lock on that very file, which ends with the program however that ends. Each
+// new version is written under a hidden name, and locked before it takes the old one's place.
+import io
+import ./parcel { Flaw, Parcel, heading }
+
+pub const extension = ".scarf"
+
+// A file that this program has read or written, and has locked.
+type Held { file: io.File, contents: List<u8>, is_durable: Bool }
+
+pub type Shelf {
+  stem: Text,
+  // Which of winter, winter-2 and so on the file is. It means nothing until one is held.
+  number: Size = 1,
+  held: Held? = none,
+}
+
+pub data InUse {}
+
+// Returns a shelf with no file yet. The scarf will go to the first free name.
+pub fn Shelf.new(stem: Str) -> Shelf { Shelf { stem } }
+
+fn numbered(stem: Str, number: Size) -> Text {
+  if number == 1 { stem } else { "{stem}-{number}" }
+}
+
+fn path_of(name: Str) -> Path {
+  file_name = name + extension
+  "./{file_name}"
+}
+
+// Returns the scarf's name, without the extension, once it has a file.
+pub fn Shelf.name(self) -> Text? {
+  if @held is none { none } else { numbered(@stem, @number) }
+}
+
+// Returns the scarf that has this name, or none if there's no such file.
+pub fn take_up(name: Str) -> (Shelf, Parcel)? {
+  path = path_of(name)
+  found = try io.stat_no_follow(path)
+  if found.kind is not :file { fail Flaw.not_a_scarf }
+  file = io.open(path)
+  lock_if_unused(file, path) catch io.Error { reason: :busy, .. } { fail InUse {} }
+
+  // If the lock was free only because a newer version has the name, that one's locked.
+  if not has_name(file, path) { fail InUse {} }
+
+  // Some other file may be too large to read.
+  if file.read_exact(0, heading.size) != heading.bytes { fail Flaw.not_a_scarf }
+  contents = file.read_all()
+  saved = parcel.unpack(contents)
+  (Shelf { stem: name, held: Held { file, contents, is_durable: true } }, saved)
+}
+
+// Only a shared lock can be kept, since a file that's open for writing can't be swapped. So an
+// exclusive one is taken for a moment first, which fails if any program has the other kind.
+fn lock_if_unused(file: io.File, path: Path) {
+  writable = io.open_to_write(path, create: false) catch io.Error {
+    reason: :denied | :read_only,
+    ..,
+  } {
+    return file.lock(0s, shared: true)
+  }
+
+  writable.lock(0s)
+  writable.lock(0s, shared: true)
+  file.lock(0s, shared: true)
+}
+
+// Puts a new scarf away under just this name.
+pub fn cast_on(name: Str, packed: [u8]) -> Shelf {
+  var shelf = Shelf.new(name)
+  if not shelf.put_at(1, packed, replaces: false) { fail io.error(path_of(name), :exists) }
+  shelf
+}
+
+// Writes the scarf to its own file, unless that has it already. If something else has the name, it
+// goes to the next free one.
+pub fn Shelf.put_away(edit self, packed: [u8]) {
+  if @held is some(held) and held.is_at(path_of(numbered(@stem, @number))) {
+    if held.is_durable and held.contents == packed { return }
+
+    // It may be deleted meanwhile.
+    is_done = @put_at(@number, packed, replaces: true) catch io.Error { reason: :missing, .. } {
+      false
+    }
+
+    if is_done { return }
+  }
+
+  var number = @number
+  while io.exists(path_of(numbered(@stem, number)))
+      or not @put_at(number, packed, replaces: false) {
+    number += 1
+  }
+}
+
+fn has_name(file: io.File, path: Path) -> Bool {
+  io.stat_no_follow(path) is some(found) and found.is_same_file(file.stat())
+}
+
+// Returns whether this very file is there, and nothing has changed it.
+fn Held.is_at(self, path: Path) -> Bool {
+  has_name(@file, path) and @file.size() == @contents.size and @file.read_all() == @contents
+}
+
+// Returns false if a file that isn't the scarf's own has the name, and leaves that file there.
+fn Shelf.put_at(edit self, number: Size, packed: [u8], replaces: Bool) -> Bool {
+  path = path_of(numbered(@stem, number))
+
+  // A rename would go ahead even if the file was made read-only.
+  if replaces { _ = io.open_to_write(path, create: false) }
+
+  draft_name = ".scarf-{Random.below(1 << 62).hex(16)}~"
+  draft: Path = "./{draft_name}"
+  io.stage(if replaces { path } else { draft }, packed, at: draft)
+  fresh = lock_draft(draft, packed)
+  is_placed = {
+    if replaces and @held is some(held) {
+      held.give_way(draft, path)
+    } else {
+      move_if_free(draft, path)
+    }
+  } catch e {
+    fresh.discard(draft)
+    fail e
+  }
+
+  if not is_placed {
+    fresh.discard(draft)
+    return false
+  }
+
+  // The file is the scarf's own from here on, even if its name then can't be made to last.
+  (@number, @held) = (number, fresh)
+  io.sync_parent(path)
+  if edit @held is some(held) { held.is_durable = true }
+  true
+}
+
+fn lock_draft(draft: Path, packed: [u8]) -> Held {
+  {
+    file = io.open(draft)
+    file.lock(0s, shared: true)
+    Held { file, contents: packed, is_durable: false }
+  } catch e {
+    io.remove(draft, durable: false) catch _ {}  // `e` is the failure to report.
+    fail e
+  }
+}
+
+fn move_if_free(draft: Path, path: Path) -> Bool {
+  io.rename_new(draft, path, durable: false) catch io.Error { reason: :exists, .. } { return false }
+  true
+}
+
+// Puts the draft in this file's place. Another file could have got there at any moment, so the two
+// are swapped, and swapped back unless what came out is this one.
+fn Held.give_way(self, draft: Path, path: Path) -> Bool {
+  if not @is_at(path) { return false }
+  if not io.swap(draft, path, durable: false) {
+    // Some shared folders can't swap, and have only the check above.
+    io.rename(draft, path, durable: false)
+    return true
+  }
+
+  is_own = @is_at(draft) catch e {
+    _ = io.swap(draft, path)
+    fail e
+  }
+
+  if is_own { @discard(draft) } else { _ = io.swap(draft, path) }
+  is_own
+}
+
+// Removes this file if it has the hidden name. If that fails, it only takes up room.
+fn Held.discard(self, draft: Path) {
+  {
+    if @is_at(draft) { io.remove(draft, durable: false) }
+  } catch _ {}
+}
