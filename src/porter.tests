@@ -1,0 +1,35 @@
+import sim
+import system { FakeDisk, FakeLog }
+import ./app { App }
+
+with Fs, Disk, FileInfo, FileControl = FakeDisk.new(), Log = FakeLog.new()
+
+fn at_row(rows: Int) -> Parcel {
+  var app = App.new(7)
+  for _ in 0..rows { app.knit_row() }
+  app.parcel()
+}
+
+test "the report has the name once there's a file, and the problem until a try succeeds" {
+  alongside(Shelf.new("valley"), () => {
+    expect report() == Report {}
+    Fs.free_bytes = 0
+    expect not put_away(at_row(1))
+    expect report() == Report { problem: "the disk is full" } and Fs.files.is_empty()
+
+    Fs.free_bytes = 100_000
+    expect put_away(at_row(1)) and report() == Report { name: "valley" }
+  })
+}
+
+test "however the tasks take turns, the scarf that was sent last is the one in the file" {
+  simulate(only: [], () => alongside(Shelf.new("valley"), () => {
+    for rows in 0..4 {
+      send(at_row(rows))
+      for _ in 0..Sim.below(4) { _ = tasks.yield_now() }
+    }
+
+    expect put_away(at_row(4))
+    expect Fs.files["valley.scarf"] == at_row(4).pack() and Fs.files.size == 1
+  }))
+}
