@@ -1,4 +1,5 @@
 // The state of the interface, and what the user can do to it. It knows nothing about the screen.
+import io
 import ./basket { moves_in }
 import ./circle { Circle, Knitter, Seat, Turn, circle_size }
 import ./editor { Field, Step }
@@ -275,6 +276,9 @@ pub fn App.drop_anchor(edit self) {
 
 // After a failure the stretch is still picked, so that it can be tried again.
 pub fn App.save(edit self) {
+  // Saving never overwrites a file.
+  claim never uses files except [io.save_new]
+
   claim before saving.save(scarf, stretch) {
     scarf.rows == (old @circle).scarf.rows and old @mode == :picking(stretch)
   }

@@ -1,4 +1,4 @@
-// scarf [--seed N]
+// scarf [NAME] [--seed N]
 //
 // Knits a scarf on the terminal until the user quits.
 
@@ -8,23 +8,33 @@ must only panic explicitly
 import cli
 import io
 import screen_io { ScreenIo }
+import sockets
+import system { unquoted_line }
 import terminal
 import extra/term_ui as ui
 import ./app { App }
+import ./parcel { Flaw }
+import ./porter
+import ./shelf { InUse, Shelf, extension }
 import ./view
 
-// Saving never overwrites a file: the only thing that's done to files is to make a new one.
-claim never uses files except [io.save_new]
+// Apart from a scarf's own file, the only thing that's done to files is to make a new one.
+claim never uses files except [io.save_new, shelf.take_up, shelf.cast_on, Shelf.put_away]
 
 // And only the command that saves a stretch gets to make one.
-claim never uses files except [App.save]
+claim never uses files except [App.save, shelf.take_up, shelf.cast_on, Shelf.put_away]
+
+type Name = Text
+  where not it.trim_suffix(extension).is_empty() and not it.has('/'),
+    "can't be empty or have a slash"
 
 // Tend a scarf that knits itself.
 data Options {
-  seed: Int?,  // decides where the sheep wander, so that a scarf can be knitted again
+  name: Name?,  // the scarf to take up or cast on, which is kept in NAME.scarf
+  seed: Int?,   // decides where a new scarf's sheep wander, so that it can be knitted again
 }
 
-Options is cli.Cli { seed as "--seed N" }
+Options is cli.Cli { name as "NAME", seed as "--seed N" }
 
 // How long the program has to finish after a signal such as SIGTERM.
 const time_to_stop = 5s
@@ -39,7 +49,7 @@ fn run_on_screen(edit app: App) -> ui.Ending {
 
     // `ui.run` would copy the whole scarf for each event, and the scarf grows forever.
     ui.run_without_undo(
-      ui.Options { uses_mouse: false },
+      ui.Options { uses_mouse: false, redraw_on: porter.changed },
       (edit provider) => with ui.View = edit provider { view.show(edit app, support) },
     )
   })
@@ -49,15 +59,56 @@ fn run_on_screen(edit app: App) -> ui.Ending {
   ending
 }
 
-fn main() -> u8 {
-  options = cli.read<Options>("scarf") catch e { return cli.report(e) }
-  var app = App.new(options.seed else Random.below(1 << 32))
-  ending = run_on_screen(edit app) catch e {
-    return io.report(1, "scarf: can't use the terminal: {e}")
+// Takes up the scarf that has this name, or casts it on if there's none.
+fn open(name: Str?, seed: Int) -> (App, Shelf) {
+  stem = name else return (App.new(seed), Shelf.new("valley"))
+  if take shelf.take_up(stem) is some((place, saved)) { return (App.taken_up(saved), place) }
+  app = App.new(seed)
+  place = shelf.cast_on(stem, app.parcel().pack())
+  (app, place)
+}
+
+// Runs the screen, and then sees to the scarf. Returns the exit code.
+fn tend(edit app: App) -> u8 {
+  first_name = porter.report().name
+  code: u8 = {
+    match run_on_screen(edit app) {
+      :quit => 0
+      :interrupted => 130  // as a shell reports Ctrl-C
+    }
+  } catch e {
+    io.report(1, "scarf: can't use the terminal: {e}")
   }
 
-  match ending {
-    :quit => 0
-    :interrupted => 130  // as a shell reports Ctrl-C
+  // A terminal that closes may send more than one signal.
+  sockets.ignore_signals([:hup, :int, :quit, :term], () => {
+    _ = porter.wait()
+    if porter.report().name is not none { _ = porter.put_away(app.parcel()) }
+  })
+
+  report = porter.report()
+  name = report.name else return code
+  file_name = unquoted_line(name + extension)
+  if report.problem is some(why) {
+    Log.line("scarf: {file_name}: Not put away: {unquoted_line(why)}")
   }
+
+  if name != first_name { Console.print("The scarf is in {file_name}") }
+  code
+}
+
+fn main() -> u8 {
+  options = cli.read<Options>("scarf") catch e { return cli.report(e) }
+  name = options.name.map(given => given.trim_suffix(extension))
+  var (app, place) = open(name, options.seed else Random.below(1 << 32)) catch e {
+    reason: Text = match e {
+      Flaw(flaw) => flaw.reason
+      InUse(_) => "another program has it open"
+      io.Error(failure) => "{failure.reason}"
+    }
+
+    return io.report(1, "scarf: {unquoted_line("{name else ""}{extension}: {reason}")}")
+  }
+
+  porter.alongside(place, () => tend(edit app))
 }

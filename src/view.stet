@@ -7,6 +7,7 @@ import ./fabric
 import ./help
 import ./lesson { Lesson }
 import ./panel
+import ./porter
 import ./scenery
 import ./valley { flock_size }
 
@@ -29,6 +30,7 @@ pub fn show(edit app: App, support: ColorSupport) {
     })
   }
 
+  show_name(porter.report())
   show_status(edit app)
 
   ui.styled_text(hint_line(app.mode), wraps: false)
@@ -75,6 +77,17 @@ fn show_scarf(app: App, support: ColorSupport) {
     fabric.draw_stretch(edit frame, scarf, picked, support)
   } else {
     fabric.draw_rows(edit frame, scarf, scarf.newest(), support)
+  })
+}
+
+// A long name is cut short, to leave room for the problem.
+fn show_name(report: porter.Report) {
+  if report == porter.Report {} { return }
+  ui.row(gap: 2, () => {
+    ui.label(report.name else "", style: Style { bold: true }, width: :fill)
+    if report.problem is some(why) {
+      ui.label("Not put away: {why}", style: Style { color: :red, bold: true }, width: :fit)
+    }
   })
 }
 
