@@ -1,4 +1,5 @@
 // These tests run the real main as processes on a simulated machine, for more than one sitting.
+import sim
 import extra/tui
 import server/scenarios { HostProcess, read_file_bytes, start_command, write_file }
 import ./main
@@ -201,5 +202,129 @@ test "a scarf whose file is copied over goes to the next name, which is printed"
     expect program.stdout().contains("The scarf is in winter-2.scarf")
     expect bytes_of("winter.scarf") == bytes_of("other.scarf")
     leave(sit_down("winter-2", 45))
+  })
+}
+
+test "a change outlasts a kill or a power cut 30 seconds later, paused or not" with scenarios {
+  on_machine(() => {
+    program = sit_down("winter")
+    knit(program, 0, 50)
+    is_knitting = each(false, true)
+    if is_knitting { press(program, "-- ", "dozy") }
+    scenarios.wait(30s)
+    if each(false, true) { program.signal(:kill) } else { scenarios.power_loss() }
+
+    row = row_in("winter.scarf")
+    expect if is_knitting { row > 50 } else { row == 50 }
+    leave(sit_down("winter", row))
+  })
+}
+
+test "a scarf that's left paused isn't written again" with scenarios {
+  on_machine(() => {
+    program = sit_down("winter")
+    knit(program, 0, 5)
+    scenarios.wait(30s)
+    before = disk_changes()
+    scenarios.wait(90s)
+    leave(program)
+    expect disk_changes() == before
+  })
+}
+
+test "a scarf is put away before the program is suspended" with scenarios {
+  on_machine(() => {
+    program = sit_down("winter")
+    press(program, "...\x1a", "")
+    expect row_in("winter.scarf") == 3
+  })
+}
+
+test "a second program is refused, however often the first has put the scarf away" with scenarios {
+  on_machine(() => {
+    program = sit_down("winter")
+    for row in 0..3 {
+      expect_refusal("winter", "another program has it open")
+      knit(program, row, row + 1)
+      scenarios.wait(30s)
+      expect row_in("winter.scarf") == row + 1
+    }
+
+    leave(sit_down("spring"))
+    leave(program)
+    leave(sit_down("winter", 3))
+  })
+}
+
+test "a second program is refused at every step of putting the scarf away" with scenarios {
+  set_time_limit(120s)
+  on_machine(() => {
+    program = sit_down("winter")
+    knit(program, 0, 1)
+    step = each(1..=last_step)
+    (_, second) = sim.pause_at_file_operation(
+      step,
+      1s,
+      () => scenarios.wait(30s),
+      _ => expect_refusal("winter", "another program has it open"),
+    )
+
+    if step == last_step { expect second is none }
+    expect row_in("winter.scarf") == 1 and file_names() == ["winter.scarf"]
+  })
+}
+
+// Putting a scarf away takes fewer file operations than this.
+const last_step = 60
+
+test "a file that arrives at any step of putting the scarf away is left alone" with scenarios {
+  set_time_limit(120s)
+  on_machine(() => {
+    program = sit_down("winter")
+    knit(program, 0, 1)
+    step = each(1..=last_step)
+    (_, arrival) = sim.pause_at_file_operation(
+      step,
+      1s,
+      () => scenarios.wait(30s),
+      _ => write_file("winter.scarf", "my notes"),
+    )
+
+    if step == last_step { expect arrival is none }
+    if arrival is none { return }
+    scenarios.wait(30s)
+    expect screen(program).contains("winter-2") and row_in("winter-2.scarf") == 1
+    expect bytes_of("winter.scarf") == "my notes"
+  })
+}
+
+test "a failure is shown until a try succeeds, and the knitting goes on" with scenarios {
+  on_machine(() => {
+    program = sit_down("winter")
+    set_room(0)
+    press(program, "--", "dozy")
+    scenarios.wait(30s)
+    expect screen(program).contains("Not put away: the disk is full")
+    press(program, " s\r", "Not saved")
+    scenarios.wait(30s)
+    expect screen(program).contains("Not put away: the disk is full")
+    expect screen(program).contains("Row 25,") and row_in("winter.scarf") == 0
+
+    set_room(1 << 20)
+    scenarios.wait(30s)
+    expect not screen(program).contains("Not put away") and row_in("winter.scarf") == 25
+  })
+}
+
+test "the keys work while a slow disk takes the scarf" with scenarios {
+  on_machine(() => {
+    program = sit_down("winter")
+    scenarios.set_disk_fault(:slow(3s))
+    for row in 0..60 {
+      knit(program, row, row + 1)
+      scenarios.wait(400ms)
+    }
+
+    expect row_in("winter.scarf") > 0
   })
 }

@@ -13,6 +13,9 @@ import ./valley { flock_size }
 
 const notice_time = 8s
 
+// A change has to be on the disk within 30 seconds, and this leaves a slow one some of that time.
+const put_away_period = 20s
+
 // This runs again after every key or timer, so change the state only inside a handler, such as
 // `if ui.is_pressed(…)` or `if ui.every(…)`.
 pub fn show(edit app: App, support: ColorSupport) {
@@ -20,6 +23,7 @@ pub fn show(edit app: App, support: ColorSupport) {
   claim app.circle.scarf.rows.starts_with(old app.circle.scarf.rows)
 
   if app.is_knitting() and ui.every("row", app.pace.row_time) { app.knit_row() }
+  if porter.report().name is not none { keep_putting_away(app) }
 
   if app.mode is :reading_help {
     ui.with_size((columns, _) => help.show(fabric.zoom_for(columns - panel.width), support))
@@ -44,6 +48,16 @@ pub fn show(edit app: App, support: ColorSupport) {
   }
 
   if app.mode is not :picking(_) { pace_keys(edit app) }
+}
+
+fn keep_putting_away(app: App) {
+  if ui.every("put away", put_away_period) { porter.send(app.parcel()) }
+
+  // No timer runs while the program is suspended. The key goes on to suspend it.
+  ui.intercept_keys(event => {
+    if event is :key(:char('z'), :ctrl) { _ = porter.put_away(app.parcel()) }
+    false
+  })
 }
 
 // Each hint is a key and what it does.
