@@ -42,4 +42,4 @@
 - A read-only scarf opens, but isn't put away.
 - If the disk fails only at the very last step, the screen says "Not put away" although the file has the newer scarf, since a power cut could still bring back the older.
 - q asks in the help too, and Esc goes back there. If a try succeeds while the question is open, the question stays.
-- n exits with 0, and Ctrl-C with 130, even if the scarf wasn't put away. For a named scarf, both then say so on standard error.
+- n exits with 0, and Ctrl-C with 130, even if the scarf wasn't put away. If the last try failed, both say so on standard error.

@@ -37,6 +37,8 @@ pub type App {
   pub readonly mode: Mode = :tending,
   pub readonly pace: Pace = :steady,
   pub is_paused: Bool = false,
+  // Whether q's question is open, on top of whichever mode it was pressed in.
+  pub is_asking: Bool = false,
   // Whether the knitter who has the scarf was asked not to pass it on.
   pub readonly is_kept: Bool = false,
   // The knitter who's being tended, and the position in her list of habits.
@@ -102,8 +104,10 @@ pub fn App.knit_row(edit self) {
   @circle.knit_row(keeps: @is_kept or @mode is :editing(_))
 }
 
-// The knitters wait while a stretch is being picked, so that it holds still.
-pub fn App.is_knitting(self) -> Bool { not @is_paused and @mode is not :picking(_) }
+// The knitters wait while a stretch is being picked, so that it holds still, and for an answer.
+pub fn App.is_knitting(self) -> Bool {
+  not @is_paused and not @is_asking and @mode is not :picking(_)
+}
 
 pub fn App.speed_up(edit self) { @pace = Pace.all.get(Int(@pace) + 1) else @pace }
 

@@ -71,30 +71,31 @@ fn open(name: Str?, seed: Int) -> (App, Shelf) {
 // Runs the screen, and then sees to the scarf. Returns the exit code.
 fn tend(edit app: App) -> u8 {
   first_name = porter.report().name
-  code: u8 = {
-    match run_on_screen(edit app) {
-      :quit => 0
-      :interrupted => 130  // as a shell reports Ctrl-C
-    }
-  } catch e {
-    io.report(1, "scarf: can't use the terminal: {e}")
+  ending: ui.Ending? = some(run_on_screen(edit app)) catch e {
+    Log.line("scarf: can't use the terminal: {e}")
+    none
   }
 
   // A terminal that closes may send more than one signal.
   sockets.ignore_signals([:hup, :int, :quit, :term], () => {
     _ = porter.wait()
-    if porter.report().name is not none { _ = porter.put_away(app.parcel()) }
+
+    // After q, the scarf has been put away already, or the user has said not to.
+    if ending != :quit and porter.report().name is not none { _ = porter.put_away(app.parcel()) }
   })
 
   report = porter.report()
-  name = report.name else return code
-  file_name = unquoted_line(name + extension)
-  if report.problem is some(why) {
-    Log.line("scarf: {file_name}: Not put away: {unquoted_line(why)}")
+  if report.problem is some(why) { Log.line("scarf: Not put away: {unquoted_line(why)}") }
+
+  if report.name is some(name) and name != first_name {
+    Console.print("The scarf is in {unquoted_line(name + extension)}")
   }
 
-  if name != first_name { Console.print("The scarf is in {file_name}") }
-  code
+  match ending {
+    some(:quit) => 0
+    some(:interrupted) => 130  // as a shell reports Ctrl-C
+    none => 1
+  }
 }
 
 fn main() -> u8 {

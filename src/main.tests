@@ -13,11 +13,11 @@ with Env = FakeEnv.new(),
   Stdout, Console = FakeStdout.new(),
   Terminal = FakeTerminal.new()
 
-test "q quits, and the terminal is put back" {
+test "q and then n quits, and the terminal is put back" {
   // If the q were lost, the program would rightly keep running.
   run_as_written()
   Stdin.after(1s, "+")
-  Stdin.after(2s, "q")
+  Stdin.after(2s, "qn")
   expect main() == 0 and Terminal.mode is :normal
   expect Stdout.out.contains("brisk")
 }
@@ -26,7 +26,7 @@ test "the same seed knits the same scarf, and another seed changes its colors" {
   run_as_written()
   for seed in ["1", "1", "2"] {
     Env.arguments = ["--seed", seed]
-    Stdin.after(100ms, ".".repeat(200) + "s]\rq")
+    Stdin.after(100ms, ".".repeat(200) + "s]\rqn")
     expect main() == 0
   }
 
@@ -38,7 +38,7 @@ test "Ada's first cable can be seen on a terminal that lacks true color" {
   run_as_written()
   Env.vars["TERM"] = each("xterm-256color", "xterm")
   Stdin.after(100ms, "...")
-  Stdin.after(1s, "q")
+  Stdin.after(1s, "qn")
   expect main() == 0
 
   // Play all that was drawn, up to where the program left the screen.

@@ -37,7 +37,9 @@ pub fn show(edit app: App, support: ColorSupport) {
   show_name(porter.report())
   show_status(edit app)
 
-  ui.styled_text(hint_line(app.mode), wraps: false)
+  if app.is_asking { return ask(edit app, porter.report()) }
+
+  ui.styled_text(hint_line(hints(app.mode)), wraps: false)
 
   match app.mode {
     :tending => tending_keys(edit app)
@@ -69,9 +71,9 @@ table hints(mode: Mode) -> Str {
   :reading_help => "Esc back"
 }
 
-fn hint_line(mode: Mode) -> List<Run> {
+fn hint_line(all_hints: Str) -> List<Run> {
   var runs = List<Run>()
-  for hint in hints(mode).split('|') {
+  for hint in all_hints.split('|') {
     key_size = hint.find_or_end(' ')
     runs.push(Run { text: hint[..key_size], style: Style { bold: true } })
     runs.push(Run { text: "{hint[key_size..]}  ", style: Style { dim: true } })
@@ -120,6 +122,34 @@ fn show_status(edit app: App) {
   })
 }
 
+fn ask_or_quit(edit app: App) {
+  if porter.report().name is none { app.is_asking = true } else { put_away_and_quit(edit app) }
+}
+
+fn put_away_and_quit(edit app: App) {
+  if porter.put_away(app.parcel()) { ui.quit() } else { app.is_asking = true }
+}
+
+// If a try succeeds meanwhile, the question stays, since an answer may be on its way.
+fn ask(edit app: App, report: porter.Report) {
+  (question, answers) = if report.problem is some(why) {
+    ("Not put away: {why}. Try again?", "y try again|n quit anyway|Esc back")
+  } else if report.name is none {
+    ("Put the scarf away, to take it up again later?", "y put it away|n quit without it|Esc back")
+  } else {
+    ("The scarf has been put away now. Quit?", "y quit|Esc back")
+  }
+
+  ui.styled_text(hint_line(answers), wraps: false)
+  ui.dialog("quit", "Quit", gap: 1, () => {
+    ui.text(question)
+    ui.styled_text(hint_line(answers))
+    if ui.is_pressed(:char('y')) { put_away_and_quit(edit app) }
+    if ui.is_pressed(:char('n')) { ui.quit() }
+    if ui.is_pressed(:escape) { app.is_asking = false }
+  })
+}
+
 fn tending_keys(edit app: App) {
   if ui.is_pressed(:left) { app.select_neighbor(-1) }
   if ui.is_pressed(:right) { app.select_neighbor(1) }
@@ -135,7 +165,7 @@ fn tending_keys(edit app: App) {
   if ui.is_pressed(:char('u')) { app.undo() }
   if ui.is_pressed(:char('s')) { app.start_picking() }
   if ui.is_pressed(:char('?')) { app.open_help() }
-  if ui.is_pressed(:char('q')) { ui.quit() }
+  if ui.is_pressed(:char('q')) { ask_or_quit(edit app) }
   for sheep in 0..flock_size {
     if ui.is_pressed(:char(Char(u8('1' + sheep)))) { app.give_fleece(sheep) }
   }
@@ -173,7 +203,7 @@ fn picking_keys(edit app: App) {
 
 fn help_keys(edit app: App) {
   if ui.is_pressed(:escape) or ui.is_pressed(:char('?')) { app.go_back() }
-  if ui.is_pressed(:char('q')) { ui.quit() }
+  if ui.is_pressed(:char('q')) { ask_or_quit(edit app) }
 }
 
 fn pace_keys(edit app: App) {

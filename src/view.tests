@@ -1,15 +1,16 @@
 // A Session runs the view with no terminal.
 import random
-import system { FakeDisk }
+import system { FakeDisk, FakeLog }
 import extra/tui { Frame }
 import ./cells { cells_of, dye_of, dyes_marked, loops_on }
 import ./editor { Field }
 import ./habit { Habit, Move }
 import ./instructions
 import ./model { Key, Model, Ways }
+import ./shelf { Shelf }
 import ./stitch { Look, loops_of }
 
-with Fs, Disk, FileInfo, FileControl = FakeDisk.new()
+with Fs, Disk, FileInfo, FileControl = FakeDisk.new(), Log = FakeLog.new()
 
 const up = "\x1b[A"
 const down = "\x1b[B"
@@ -283,6 +284,16 @@ test "nothing is saved before the first row, or after Esc" {
   expect player.press(".s" + escape).contains("Ada, 20 rows") and Fs.files.is_empty()
 }
 
+test "the knitters wait while q asks, other keys do nothing, and Esc goes back" {
+  var player = Player.new()
+  before = player.press(each("", "?"))
+  expect player.press("q").contains("Put the scarf away")
+  _ = player.press(". +xk1" + down + right)
+  expect player.wait(1s).contains("Row 0,") and not player.session.has_quit()
+  expect player.press(escape) == before and player.app.cursor == 0
+  expect player.wait(600ms).contains("Row 2,")
+}
+
 test "the help and the hints fit a small terminal" {
   var player = Player.new()
   expect player.screen().contains("? help  q quit")
@@ -356,15 +367,18 @@ test "the keys and the passing of time agree with a plain model" (seed: Int) {
 test "no keys break the screen or the scarf" (choices: List<u8>) {
   set_time_limit(120s)
   var player = Player.new()
-  for choice in choices {
-    events = player.session.active_events()
-    player.session.send_event(events[choice % events.size])
-    _ = player.screen()
-    expect player.habits().is_empty() or player.app.cursor < player.habits().size
-  }
+  porter.alongside(
+    Shelf.new("valley"),
+    () => for choice in choices {
+      events = player.session.active_events()
+      player.session.send_event(events[choice % events.size])
+      _ = player.screen()
+      expect player.habits().is_empty() or player.app.cursor < player.habits().size
+    },
+  )
 }
 
 test "a screen of any size can be drawn" (columns: u8, rows: u8) {
   var player = Player.new(Int(columns), Int(rows))
-  _ = player.press("..." + each("", "a", "l", "s]", "?"))
+  _ = player.press("..." + each("", "a", "l", "s]", "?", "q"))
 }

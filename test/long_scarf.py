@@ -25,7 +25,7 @@ while b"Ada" not in screen:
 def type_keys():
     """Knits row by row, picks everything back to the first row, saves it and quits."""
     with open(keyboard, "wb", closefd=False) as keys:
-        keys.write(b"." * rows + b"s" + b"]" * (rows // 500 + 2) + b"\rq")
+        keys.write(b"." * rows + b"s" + b"]" * (rows // 500 + 2) + b"\rqn")
 
 
 threading.Thread(target=type_keys, daemon=True).start()
