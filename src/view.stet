@@ -68,7 +68,7 @@ table hints(mode: Mode) -> Str {
   :editing(_)   => "↑↓ part|←→ change|Enter keep|Esc cancel|Space pause"
   :learning(_)  => "↑↓ lesson|Enter learn|Esc cancel"
   :picking(_)   => "↑↓ move|m mark an end|Enter save|Esc cancel"
-  :reading_help => "Esc back"
+  :reading_help => "↑↓ more|Esc back"
 }
 
 fn hint_line(all_hints: Str) -> List<Run> {

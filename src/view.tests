@@ -305,6 +305,13 @@ test "the help and the hints fit a small terminal" {
   expect player.press(escape).contains("Ada, 20 rows")
 }
 
+test "the help goes on to explain putting a scarf away" {
+  var player = Player.new()
+  expect player.press("?").contains("start with a name") and player.screen().contains("↑↓ more")
+  page = player.press(each(page_down, down.repeat(20)))
+  expect page.contains("valley.scarf") and page.contains("left alone.") and not page.contains("…")
+}
+
 test "on 100 columns, the help shows a knit as the scarf does" {
   var player = Player.new(100)
   expect player.screen().contains("vvvv") and player.press("?").contains("v  a knit")
