@@ -72,10 +72,17 @@ pub fn App.new(seed: Int) -> App { App { circle: village.gather(seed) } }
 
 // Returns what's put away. A habit that's being edited is already the knitter's own.
 pub fn App.parcel(self) -> Parcel {
+  // Taking it up gives back all that the knitting depends on, and the selection.
+  spec again = App.taken_up(result)
+  claim identical(again.circle, @circle) and again.is_kept == @is_kept and again.pace == @pace
+  claim again.seat == @seat and again.cursor == @cursor
+
   Parcel { circle: @circle, pace: @pace, is_kept: @is_kept, seat: @seat, cursor: @cursor }
 }
 
 pub fn App.taken_up(take saved: Parcel) -> App {
+  claim result.is_paused and result.mode is :tending and result.past.is_empty()
+
   Parcel { circle, pace, is_kept, seat, cursor } = take saved
   App { circle, pace, is_kept, seat, cursor, is_paused: true }
 }

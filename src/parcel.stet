@@ -39,3 +39,6 @@ pub fn Parcel.pack(self) -> List<u8> { seal(bytes.encode(self)) }
 pub fn unpack(packed: [u8]) -> Parcel {
   bytes.try_decode<Parcel>(unseal(packed)) else fail Flaw.breaks_rule
 }
+
+// A sound file is never taken for a damaged one.
+pub proof fn seal_holds(body: [u8]) { claim unseal(seal(body)) == body }

@@ -38,6 +38,10 @@ pub fn Shelf.name(self) -> Text? {
 
 // Returns the scarf that has this name, or none if there's no such file.
 pub fn take_up(name: Str) -> (Shelf, Parcel)? {
+  // A file is left alone, whether it's taken up or refused.
+  claim never uses files except [files.read, io.File.lock, io.open_to_write]
+  claim before io.open_to_write(_, create, _) { not create }
+
   path = path_of(name)
   found = try io.stat_no_follow(path)
   if found.kind is not :file { fail Flaw.not_a_scarf }
@@ -57,10 +61,10 @@ pub fn take_up(name: Str) -> (Shelf, Parcel)? {
 // Only a shared lock can be kept, since a file that's open for writing can't be swapped. So an
 // exclusive one is taken for a moment first, which fails if any program has the other kind.
 fn lock_if_unused(file: io.File, path: Path) {
-  writable = io.open_to_write(path, create: false) catch io.Error {
-    reason: :denied | :read_only,
-    ..,
-  } {
+  writable = io.open_to_write(path, create: false) catch e {
+    if e.reason is not :denied | :read_only { fail e }
+
+    // There's no telling who else has it open, but this program can't change it.
     return file.lock(0s, shared: true)
   }
 
@@ -71,6 +75,8 @@ fn lock_if_unused(file: io.File, path: Path) {
 
 // Puts a new scarf away under just this name.
 pub fn cast_on(name: Str, packed: [u8]) -> Shelf {
+  claim io.swap never called and io.rename never called
+
   var shelf = Shelf.new(name)
   if not shelf.put_at(1, packed, replaces: false) { fail io.error(path_of(name), :exists) }
   shelf
@@ -79,6 +85,33 @@ pub fn cast_on(name: Str, packed: [u8]) -> Shelf {
 // Writes the scarf to its own file, unless that has it already. If something else has the name, it
 // goes to the next free one.
 pub fn Shelf.put_away(edit self, packed: [u8]) {
+  // No file is written in place. All that's written is this scarf, under a hidden name.
+  claim never uses files except [
+    files.read,
+    io.File.lock,
+    io.open_to_write,
+    io.stage,
+    io.rename_new,
+    io.sync_parent,
+    io.swap,
+    io.rename,
+    io.remove,
+  ]
+  claim before io.open_to_write(_, create, _) { not create }
+  claim before io.stage(_, written, _, durable) { written == packed and durable }
+
+  // Only a file that was just found to be the scarf's own is replaced, or moved to be checked
+  // again.
+  claim before io.rename(_, path, _) { last Held.is_at(_, path) returned true }
+  claim before io.swap(_, path, _) {
+    last Held.is_at(_, path) returned true or io.swap(_, path) returned true
+  }
+
+  // It only succeeds once the scarf is in its file, and that has been synced.
+  claim if succeeds {
+    @held is some(held) and held.contents == packed and held.is_durable
+  }
+
   if @held is some(held) and held.is_at(path_of(numbered(@stem, @number))) {
     if held.is_durable and held.contents == packed { return }
 
@@ -108,6 +141,14 @@ fn Held.is_at(self, path: Path) -> Bool {
 
 // Returns false if a file that isn't the scarf's own has the name, and leaves that file there.
 fn Shelf.put_at(edit self, number: Size, packed: [u8], replaces: Bool) -> Bool {
+  // Nothing is removed but a draft, or the scarf's own last version.
+  claim before io.remove(path, _) {
+    last Held.is_at(_, path) returned true
+      or io.stage(at: path) returned _ and not io.swap(path) called
+  }
+
+  claim if succeeds and result { io.sync_parent returned _ }
+
   path = path_of(numbered(@stem, number))
 
   // A rename would go ahead even if the file was made read-only.

@@ -58,6 +58,8 @@ pub Stitch is StandIn {
   }
 }
 
+claim every made: Stitch { Stitch.from_stand_in(made.stand_in()) == made }
+
 // How many loops of the row below these stitches use.
 pub spec fn taken_by(stitches: [Stitch]) -> Int { stitches.sum(stitch => stitch.kind.takes) }
 
