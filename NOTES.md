@@ -3,6 +3,7 @@
 ## Open questions about the spec
 - **If y fails for a scarf with no name, and I go back with Esc, should it keep trying?** The ticket says that nothing is written unasked, and also that there's a try every 30 seconds. Here Esc takes the request back. The scarf still has no name, and "Not put away" stays on the screen until q and y succeed.
 - **What's the next free name after a name that I typed with a number?** Here the number is added to the name as it was typed, so `winter-2` goes to winter-2-2.scarf, and `trip-2026` doesn't become trip-2027.scarf. A scarf that was opened as `winter` goes to winter-2.scarf, and from there to winter-3.scarf.
+- **Should a read-only scarf open?** Here it does, and says "Not put away" after a change. But a program that can't write a file can't tell whether another has it open, so it isn't refused as a second program would be. The alternative is to refuse every read-only scarf.
 
 ## Rules that must always hold
 1. Each stitch is chosen by the first of its knitter's habits that matches the row below.
@@ -39,7 +40,7 @@
 - Pausing, the page that's open and the stretch that's picked aren't part of a scarf, and changing them writes nothing.
 - A file that's replaced by an exact copy of itself counts as replaced. One that's only touched doesn't.
 - `.scarf` is an empty name. A link, a folder or a pipe isn't a scarf. A scarf can't be opened on a disk that has no locks.
-- A read-only scarf opens, but isn't put away.
+- A scarf whose file has been deleted or replaced no longer holds that name, so a second program may cast on or take up another scarf there.
 - If the disk fails only at the very last step, the screen says "Not put away" although the file has the newer scarf, since a power cut could still bring back the older.
 - q asks in the help too, and Esc goes back there. If a try succeeds while the question is open, the question stays.
 - n exits with 0, and Ctrl-C with 130, even if the scarf wasn't put away. If the last try failed, both say so on standard error.

@@ -1,11 +1,12 @@
 # The Endless Valley Scarf
 
-A full-screen terminal toy. Four knitters pass a scarf around forever, and it rolls down the screen. Each makes every stitch by the first of her habits that matches the row below, such as "make two above a red one" or "cross a pair after a gap". Change the habits, and the scarf widens, narrows and grows stripes, lace and branching cables. When a ball runs out, a sheep supplies another, in the color of whatever it has been eating. Any stretch can be saved as instructions for real needles.
+A full-screen terminal toy. Four knitters pass a scarf around forever, and it rolls down the screen. Each makes every stitch by the first of her habits that matches the row below, such as "make two above a red one" or "cross a pair after a gap". Change the habits, and the scarf widens, narrows and grows stripes, lace and branching cables. When a ball runs out, a sheep supplies another, in the color of whatever it has been eating. Any stretch can be saved as instructions for real needles, and a scarf can be put away and taken up again.
 
 ## Running it
 
     stet build
     tmp/main              # or tmp/main --seed 7, to get the same colors each time
+    tmp/main winter       # takes up winter.scarf, or casts it on
 
 It needs a UTF-8 terminal of 80 by 24 or more, and looks best in true color. With only 16 colors, the stitches have no ground, and red and brown look alike, as do cream and gold. From 120 columns, stitches are drawn twice as wide.
 
@@ -20,7 +21,7 @@ It needs a UTF-8 terminal of 80 by 24 or more, and looks best in true color. Wit
 | 1 to 6 | Shear that sheep for her now |
 | Space, ., + - | Pause, knit one row, or change the pace |
 | s | Pick a stretch: move to one end, press m, move to the other and press Enter |
-| ?, q | Help, and quit |
+| ?, q | Help, and quit, putting the scarf away |
 
 To try something, press `l`, choose "Ladders and ropes", press Enter and then `k`. Then edit its second habit, and see what else could follow a gap.
 
@@ -32,6 +33,22 @@ A stretch is saved in the current folder, under a name such as `scarf-1-3.txt`. 
     Row 3 (RS): in teal, p12, RPC, p2, LPC, p12. [uses 30, leaves 30]
     Bind off 30 stitches.
 
+## Putting a scarf away
+
+**Names.** `winter` and `winter.scarf` both mean the file winter.scarf in the current folder. If there's none, a new scarf is cast on and put away at once. Otherwise that scarf is taken up, paused, and `--seed` is ignored. The name is shown under the scarf. One that's empty or has a slash is a usage error, which exits with 2.
+
+**What comes back** is every row, with its number; each knitter's habits, turn and yarn; who has the scarf, how far through her turn she is and whether she's keeping it; the sheep, and where they'll wander; the pace and the selection. A habit that was being edited comes back as it was shown, with the editor closed. Undo starts empty.
+
+**When.** A named scarf is put away on q, on Ctrl-C, when the terminal closes or the program is told to stop, and within 30 seconds of any change, even while paused. An unchanged scarf isn't written again. After a kill or a power cut, the file holds the scarf as it was last put away.
+
+**Without a name,** nothing is written unasked. q asks whether to put the scarf away, while the knitters wait. y puts it away as valley.scarf, or valley-2.scarf and so on if that's taken, then quits and prints the name. n quits, and Esc goes back. Ctrl-C quits at once.
+
+**If it can't be put away,** the file stays as it was and the knitting goes on. The screen says "Not put away" and why until a try succeeds, and a named scarf is tried again every 20 seconds. If it fails on q or y, the program stays open and asks: y tries again, n quits, and Esc goes back. On any other way out, it says so on standard error.
+
+**If something else changes or replaces the file,** that file is left alone. The scarf goes on under the next free name, such as winter-2.scarf, which is shown, and printed on quitting. A deleted file is written again.
+
+**Refusals.** The program prints the file's name and the reason, exits with 1 and leaves the file alone if it isn't a scarf, is cut short or damaged, holds a scarf that breaks a rule, can't be read or made, or is open in another running program.
+
 ## What's proved
 
 - Each stitch is chosen by the first of its knitter's habits that matches, or is a plain knit if none does. That includes what each condition matches, and that a habit sees the loops of the newest row, in order and in their own colors. Which loops each kind of stitch takes and leaves is only tested.
@@ -42,14 +59,19 @@ A stretch is saved in the current folder, under a name such as `scarf-1-3.txt`. 
 - When the circle knits a row, each stitch comes from its knitter's own ball for as long as that lasts, and then from the fleece of the woolliest sheep with another color of that shade. Her balls shorten by just what she knitted, and nobody else's change. Shearing a sheep replaces just the selected knitter's ball of that shade. No other command, such as undo or a lesson, touches anyone's yarn.
 - With each row, every fleece grows at the same rate up to a full ball, from where it was or from being shorn. That no sheep is shorn needlessly, and where a shorn one wanders, are only tested.
 - The lines that instructions are written from have exactly the stretch's stitches, in knitting order, with the same counts. Putting them into words is only tested.
-- Saving writes nothing but the instructions for the stretch that's picked, and no other command writes a file. Unless one was written, the only message that it can give is "Not saved". How the keys move the stretch, and what the file is called, are only tested.
-- The only thing that's done to files is to create a new one, so none is overwritten. That relies on the file system: on a few, such as some shared folders, another program's file could be replaced if it's created at the same instant.
+- Saving writes nothing but the instructions for the stretch that's picked, and nothing else writes a file but putting a scarf away. Unless one was written, the only message that it can give is "Not saved". How the keys move the stretch, and what the file is called, are only tested.
+- Saving instructions only ever creates a new file, so none is overwritten. That relies on the file system: on a few, such as some shared folders, another program's file could be replaced if it's created at the same instant.
+- What's packed to be put away, and what's made of it again, has the same rows, knitters, sheep, turn, pace and selection. The checksum never refuses a file that's as it was written. That the bytes between read back as the same scarf is only tested.
+- A scarf that's taken up keeps the rules about widths, stitch counts, yarn and sheep. Those are checked each time that one is read.
+- Taking up a scarf writes nothing, whether or not it's refused, and casting one on replaces nothing.
+- Putting a scarf away writes just that scarf, and never in place. It replaces a file only after a check that it's the scarf's own, and succeeds only once what it wrote has been synced. The check itself is only tested.
 - No index, sum or assumption in the program's own code can crash it, short of a count that passes 2^56. That leaves out the terminal library, and running out of memory.
 
 ## What's only tested
 
 - **The instructions' words.** Two readers knit from the text and compare the fabric. One knows the abbreviations. The other does just what the list of meanings says, and checks which loop goes through which, how each join leans and which strand of a cable is on top, and that a bobble ends as one stitch. Nobody has yet knitted the instructions in wool.
 - **Saving** on a disk that fails or loses power, and several saves at once.
+- **Putting a scarf away:** when it happens, the names, the question on q, the refusals, and that the scarf goes on as if it had never stopped. At each step of a write, tests fail the disk, cut the power, start a second program and write over the file. The built program takes up 150,000 rows, and puts them away while keys are pressed.
 - **The screen,** which is read back cell by cell for its stitches, its colors and the marks beside a stretch, and the words that habits are shown in. Every stitch is checked to be visible with 16, 256 or all colors, and the help's key to match the scarf.
 - **The keys.** Those for habits, lessons, turns, undo and pausing are compared with a plain model, and the rest have examples.
 - **The lessons,** and the patterns that they make.
