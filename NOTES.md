@@ -1,9 +1,8 @@
 # Notes
 
 ## Open questions about the spec
-- **If y fails for a scarf with no name, and I go back with Esc, should it keep trying?** The ticket says that nothing is written unasked, and also that there's a try every 30 seconds. Here Esc takes the request back. The scarf still has no name, and "Not put away" stays on the screen until q and y succeed.
-- **What's the next free name after a name that I typed with a number?** Here the number is added to the name as it was typed, so `winter-2` goes to winter-2-2.scarf, and `trip-2026` doesn't become trip-2027.scarf. A scarf that was opened as `winter` goes to winter-2.scarf, and from there to winter-3.scarf.
-- **Should a read-only scarf open?** Here it does, and says "Not put away" after a change. But a program that can't write a file can't tell whether another has it open, so it isn't refused as a second program would be. The alternative is to refuse every read-only scarf.
+- **What if a stretch ends wider or narrower than it starts?** The ticket repeats any stretch, but its row 1 would then have too many stitches or too few the second time, which breaks rules 2 and 3. Here it isn't saved with a count above 1. The alternative is to add shaping rows that aren't in the scarf.
+- **What if a stretch has an odd number of rows?** Knitted flat, its row 1 would fall on the wrong side the second time, so every other repeat would come out back to front, which breaks rule 3. Here it isn't saved with a count above 1 either. The alternative is to write its rows out twice, once from each side.
 
 ## Rules that must always hold
 1. Each stitch is chosen by the first of its knitter's habits that matches the row below.
@@ -32,15 +31,21 @@
 - A row number that's too long for the margin shows just its end, as in `…0010`. The panel and the status line give it in full.
 - The knitters wait while a stretch is being picked.
 - Instructions are for knitting flat. They number their rows from 1 and start on the right side, wherever the stretch starts.
+- While a stretch is being picked, > and < set how many times it's to be knitted, from 1 to 99. The count is 1 after each s, and outlasts moving or marking an end, and a failed save. It changes nothing about the scarf or its knitters.
+- A count above 1 is in the panel, the instructions' first line, a line before the bind-off and the file's name. A count of 1 is in none of them. The rows in all are written with commas, as in "1,584 rows in all".
+- A stretch that can't be repeated can still be given a count, since an end may be moved next. The panel says what's wrong with it, and Enter says "Not saved". If both its widths and its number of rows are wrong, the widths are named.
 - What came of a save is shown for 8 seconds. After a failure the stretch is still picked, so it can be tried again.
 - If the name for instructions is taken, the new file gets a number, as in `scarf-1-3.2.txt`.
 - A file is written under a hidden name, and gets its own only when it's whole. On a few shared folders that could replace one that another program writes at the same instant. That's accepted, in spite of rule 7.
 - If the program is killed while it writes, a hidden file that ends in `~` may be left. It can be deleted.
 - A named scarf is put away every 20 seconds if it has changed, and before Ctrl-Z suspends the program. A file that was deleted or changed is noticed at those times and on quitting, even if the scarf hasn't changed.
-- Pausing, the page that's open and the stretch that's picked aren't part of a scarf, and changing them writes nothing.
+- Pausing, the page that's open, the stretch that's picked and its count aren't part of a scarf, and changing them writes nothing.
 - A file that's replaced by an exact copy of itself counts as replaced. One that's only touched doesn't.
 - `.scarf` is an empty name. A link, a folder or a pipe isn't a scarf. A scarf can't be opened on a disk that has no locks.
 - A scarf whose file has been deleted or replaced no longer holds that name, so a second program may cast on or take up another scarf there.
 - If the disk fails only at the very last step, the screen says "Not put away" although the file has the newer scarf, since a power cut could still bring back the older.
+- If y fails for a scarf with no name, Esc takes the request back, and nothing tries again. The scarf still has no name, and "Not put away" stays on the screen until q and y succeed.
+- The next free name adds a number to the name as it was typed, so `winter-2` goes to winter-2-2.scarf. A scarf that was opened as `winter` goes to winter-2.scarf, and from there to winter-3.scarf.
+- A read-only scarf opens, and says "Not put away" after a change. It isn't refused if another program has it open, since that can't be told without writing.
 - q asks in the help too, and Esc goes back there. If a try succeeds while the question is open, the question stays.
 - n exits with 0, and Ctrl-C with 130, even if the scarf wasn't put away. If the last try failed, both say so on standard error.
