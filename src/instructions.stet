@@ -2,6 +2,7 @@
 import ./pattern { Line, Repeat, Side, lines_for }
 import ./scarf { Scarf }
 import ./stitch { Kind }
+import ./stretch { Times }
 import ./yarn { Dye }
 
 // The abbreviations that the instructions use.
@@ -76,7 +77,7 @@ fn has_term(line: Line, term: Term) -> Bool {
 }
 
 // The instructions stand alone, so they count their rows from 1, wherever the stretch starts.
-pub fn write(scarf: Scarf, first: Size, last: Size) -> Text {
+pub fn write(scarf: Scarf, first: Size, last: Size, times: Times = 1) -> Text {
   require 1 <= first <= last < scarf.rows.size
 
   // It asks for the lines of this very stretch, and of no other.
@@ -85,8 +86,9 @@ pub fn write(scarf: Scarf, first: Size, last: Size) -> Text {
 
   lines = lines_for(scarf, first, last)
   dyes = Dye.all.filter(dye => lines.any(line => has_dye(line, dye)))
+  how_often = if times > 1 { ", {times} times" } else { "" }
   var text = """
-    The Endless Valley Scarf, rows {first} to {last}
+    The Endless Valley Scarf, rows {first} to {last}{how_often}
 
     Yarn: {dyes.map(dye => dye.name).join(", ")}
     Knit flat, and turn after each row. RS is the right side, and WS the wrong side.
@@ -103,6 +105,11 @@ pub fn write(scarf: Scarf, first: Size, last: Size) -> Text {
 
   text.add("\nCast on {lines[0].uses.with_noun("stitch", "stitches")}.\n")
   for at, line in lines { text.add("{write_line(at + 1, line)}\n") }
+  if times > 1 {
+    text.add("Repeat rows 1 to {lines.size} until you have knitted them {times} times ")
+    text.add("({(lines.size * times).with_commas()} rows in all).\n")
+  }
+
   text.add("Bind off {lines[lines.size - 1].leaves.with_noun("stitch", "stitches")}.\n")
   text
 }

@@ -61,12 +61,30 @@ fn single_steps(steps: Str) -> List<Text> {
 // What each of the readers has on her needle after a row, from left to right.
 data Knitted { loops: List<Loop>, shapes: List<Shape> }
 
+// Returns the rows' lines in the order that they're worked, going back wherever the text says to.
+fn rows_to_work(text: Str) -> List<Text> {
+  var worked = List<Text>()
+  for line in text.cut_text("Bind off ").0.lines() {
+    if line.starts_with("Row ") {
+      expect line.starts_with("Row {worked.size + 1} (")
+      worked.push(line)
+    } else if line.starts_with("Repeat ") {
+      (from, to) = (number(between(line, "rows ", " ")), number(between(line, " to ", " ")))
+      again = copy worked[from - 1..to]
+      for _ in 1..number(between(line, "knitted them ", " times")) { worked.extend(again) }
+      expect number(between(line, "(", " rows in all").replace(",", "")) == worked.size
+    }
+  }
+
+  worked
+}
+
 fn follow(text: Str) -> List<Knitted> {
   var on_needle = number(between(text, "Cast on ", " ")), rows = List<Knitted>()
   var colors_used = Set<Text>(), words_used = Set<Text>()
-  for line in text.lines().filter(line => line.starts_with("Row ")) {
+  for line in rows_to_work(text) {
     is_front = rows.size % 2 == 0
-    expect line.starts_with("Row {rows.size + 1} ({if is_front { "RS" } else { "WS" }}): ")
+    expect between(line, " (", "): ") == if is_front { "RS" } else { "WS" }
 
     var used = 0, loops = List<Loop>(), needles = Needles { width: on_needle, is_front }
     for color in between(line, ": ", ". [").split_text("; ") {
@@ -240,4 +258,24 @@ test "a scarf from any habits can be followed" (
   var circle = Circle.new(knitters, width, 1)
   for _ in 0..24 { circle.knit_row() }
   expect_same_fabric(circle.scarf, 1, 24)
+}
+
+test "both readers knit a repeated stretch as many times as were asked for" {
+  var circle = village.gather(7)
+  for _ in 0..60 { circle.knit_row() }
+  (first, last, times) = each((55, 56, 2), (1, 58, 5), (35, 50, 20), (2, 7, 99))
+  once = circle.scarf.rows[first..last + 1].map(fabric_of)
+  expect follow(write(circle.scarf, first, last, times))
+    == List.filled_by(once.size * times, at => once[at % once.size])
+}
+
+test "a count adds to the first line, and adds a line before the bind-off" {
+  var circle = village.gather(7)
+  for _ in 0..60 { circle.knit_row() }
+  (times, in_all) = each((2, "32"), (20, "320"), (99, "1,584"))
+  repeat = "Repeat rows 1 to 16 until you have knitted them {times} times ({in_all} rows in all)."
+  expect write(circle.scarf, 35, 50, times)
+    == write(circle.scarf, 35, 50)
+      .replace("rows 35 to 50\n", "rows 35 to 50, {times} times\n")
+      .replace("Bind off", "{repeat}\nBind off")
 }

@@ -3,6 +3,9 @@
 // The cast-on is row 0, which isn't a row to knit.
 pub type RowNumber = Size where it >= 1
 
+// How many times over a stretch is to be knitted.
+pub type Times = Int where 1 <= it <= 99
+
 pub data Stretch { anchor: RowNumber, cursor: RowNumber }
 
 pub fn Stretch.first(self) -> RowNumber { min(@anchor, @cursor) }
