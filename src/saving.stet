@@ -13,13 +13,16 @@ pub fn save(scarf: Scarf, stretch: Stretch) -> Text {
   claim before io.save_new(_, written, _) {
     first = min(stretch.anchor, stretch.cursor)
     last = max(stretch.anchor, stretch.cursor)
-    written == instructions.write(scarf, first, last).bytes
+    written == instructions.write(scarf, first, last, stretch.times).bytes
   }
 
   claim if succeeds { last save_if_free(result, _) returned true }
 
-  text = instructions.write(scarf, stretch.first(), stretch.last())
-  stem = "scarf-{stretch.first()}-{stretch.last()}"
+  if stretch.snag(scarf) is some(snag) { fail snag }
+
+  text = instructions.write(scarf, stretch.first(), stretch.last(), stretch.times)
+  how_often = if stretch.times > 1 { "-x{stretch.times}" } else { "" }
+  stem = "scarf-{stretch.first()}-{stretch.last()}{how_often}"
   var name = "{stem}.txt", attempt = 1
   while not save_if_free(name, text) {
     attempt += 1

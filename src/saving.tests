@@ -1,6 +1,7 @@
 import sim
 import system { FakeDisk, FakeLog }
 import tasks
+import ./stretch { Snag }
 import ./village
 
 fn disk_with_notes() -> FakeDisk {
@@ -44,4 +45,36 @@ test "whatever the disk does, a file that is said to be saved is whole" {
   for name, contents in Fs.files {
     if name.starts_with("scarf-1-3.2") { expect contents == whole.bytes }
   }
+}
+
+test "a count goes in the name, before any number" {
+  scarves = List.filled(3, knitted_by(0))
+  repeated = Stretch { anchor: 2, cursor: 3, times: 20 }
+  names = simulate(only: [], () => tasks.map(scarves, scarf => save(scarf, repeated)))
+
+  expect names.sorted() == ["scarf-2-3-x20.2.txt", "scarf-2-3-x20.3.txt", "scarf-2-3-x20.txt"]
+  for name in names {
+    expect Fs.files[name] == instructions.write(scarves[0], 2, 3, 20).bytes
+  }
+}
+
+test "rows that change width, or are odd in number, are saved once but not repeated" {
+  var circle = village.gather(7)
+  for _ in 0..60 { circle.knit_row() }
+  (anchor, cursor, snag) = each(
+    (1, 2, Snag.other_width(29, 30)),
+    (32, 35, Snag.other_width(34, 35)),
+    (51, 36, Snag.other_width(35, 33)),
+    (1, 3, Snag.other_width(29, 30)),
+    (35, 49, Snag.odd_rows),
+    (55, 55, Snag.odd_rows),
+  )
+
+  repeated = Stretch { anchor, cursor, times: each(2, 99) }
+  expect repeated.snag(circle.scarf) == snag
+  expect save(circle.scarf, repeated) fails Snag(_)
+  expect Fs.files.size == 1
+
+  _ = save(circle.scarf, Stretch { anchor, cursor })
+  expect Fs.files.size == 2
 }
