@@ -7,7 +7,7 @@ import ./habit { Habit, Move, follows_habits }
 import ./lesson { Lesson }
 import ./parcel { Parcel }
 import ./saving
-import ./stretch { RowNumber, Stretch }
+import ./stretch { RowNumber, Stretch, Times }
 import ./valley { SheepId }
 import ./village
 import ./yarn { Ball }
@@ -283,6 +283,13 @@ pub fn App.drop_anchor(edit self) {
   if @mode is :picking(picked) {
     @mode = :picking(Stretch { ..picked, anchor: picked.cursor })
   }
+}
+
+// Asks for the stretch one more time, or one fewer.
+pub fn App.change_times(edit self, step: Step) {
+  :picking(picked) = @mode else return
+  times = Times.of(picked.times + step) else return
+  @mode = :picking(Stretch { ..picked, times })
 }
 
 // After a failure the stretch is still picked, so that it can be tried again.

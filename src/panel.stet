@@ -7,6 +7,7 @@ import ./editor { Field }
 import ./habit { Habit }
 import ./lesson { Lesson }
 import ./palette { tint }
+import ./scarf { Scarf }
 import ./scenery
 import ./stretch { Stretch }
 import ./words
@@ -17,17 +18,28 @@ pub const width = 34
 const gauge_width = 8
 
 pub fn show(edit app: App) {
-  if app.mode is :picking(picked) { show_stretch(picked) } else { show_knitter(edit app) }
+  if app.mode is :picking(picked) {
+    show_stretch(picked, app.circle.scarf)
+  } else {
+    show_knitter(edit app)
+  }
+
   show_valley(app.circle)
 }
 
-fn show_stretch(picked: Stretch) {
-  count = picked.last() - picked.first() + 1
+fn show_stretch(picked: Stretch, scarf: Scarf) {
+  count = picked.row_count()
+  var summary = "Rows {picked.first()} to {picked.last()} ({count.with_noun("row", "rows")})"
+  if picked.times > 1 {
+    summary.add("\n{picked.times} times, {(count * picked.times).with_commas()} rows in all")
+  }
+
   ui.panel("Save a stretch", height: :fill, gap: 1, () => {
-    ui.text(
-      "Rows {picked.first()} to {picked.last()} ({count.with_noun("row", "rows")})",
-      style: Style { bold: true },
-    )
+    ui.column(() => {
+      ui.text(summary, style: Style { bold: true })
+      if picked.snag(scarf) is some(snag) { ui.text("{snag}", style: Style { color: :yellow }) }
+    })
+
     ui.text("Move to one end and press m. Then move to the other, and press Enter.")
     ui.text("↑ ↓        a row\nPgUp PgDn  10 rows\n[ ]        500 rows\nHome End   newest, oldest")
   })

@@ -67,7 +67,7 @@ table hints(mode: Mode) -> Str {
   :tending      => "←→ knitter|↑↓ habit|Enter edit|a add|l lesson|s save|? help|q quit"
   :editing(_)   => "↑↓ part|←→ change|Enter keep|Esc cancel|Space pause"
   :learning(_)  => "↑↓ lesson|Enter learn|Esc cancel"
-  :picking(_)   => "↑↓ move|m mark an end|Enter save|Esc cancel"
+  :picking(_)   => "↑↓ move|m mark an end|< fewer times|> more times|Enter save|Esc cancel"
   :reading_help => "↑↓ more|Esc back"
 }
 
@@ -197,6 +197,8 @@ fn picking_keys(edit app: App) {
   if ui.is_pressed(:home) { app.move_end(app.circle.scarf.newest()) }
   if ui.is_pressed(:end) { app.move_end(-app.circle.scarf.newest()) }
   if ui.is_pressed(:char('m')) { app.drop_anchor() }
+  if ui.is_pressed(:char('<')) { app.change_times(-1) }
+  if ui.is_pressed(:char('>')) { app.change_times(1) }
   if ui.is_pressed(:enter) { app.save() }
   if ui.is_pressed(:escape) { app.go_back() }
 }

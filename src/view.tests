@@ -254,6 +254,24 @@ test "a save that fails says why, and can be tried again" {
   expect player.press("\r").contains("Saved as scarf-1-3.txt")
 }
 
+test "a stretch that can't be repeated says why, and is saved once that's mended" {
+  var player = Player.new()
+  _ = player.press(".".repeat(7) + "s>>" + end)
+  expect player.screen().contains("3 times, 21 rows in all")
+  expect player.screen().contains("Can't repeat rows that start 29")
+  expect player.press("\r")
+    .contains("Not saved: Can't repeat rows that start 29 wide and end 30 wide.")
+
+  expect player.press(up + up).contains("Can't repeat an odd number")
+  expect player.press("\r").contains("Not saved: Can't repeat an odd number of rows.")
+  expect player.screen().contains("3 times, 15 rows in all") and Fs.files.is_empty()
+
+  _ = player.wait(8s)
+  (keys, name) = each((down, "scarf-2-7-x3.txt"), ("<<", "scarf-3-7.txt"))
+  expect not player.press(keys).contains("Can't repeat")
+  expect player.press("\r").contains("Saved as {name}") and Fs.files.keys() == [name]
+}
+
 test "a save that fails again says why again" {
   Fs.free_bytes = 0
   var player = Player.new()
@@ -387,5 +405,5 @@ test "no keys break the screen or the scarf" (choices: List<u8>) {
 
 test "a screen of any size can be drawn" (columns: u8, rows: u8) {
   var player = Player.new(Int(columns), Int(rows))
-  _ = player.press("..." + each("", "a", "l", "s]", "?", "q"))
+  _ = player.press("..." + each("", "a", "l", "s]", "s]>", "?", "q"))
 }
