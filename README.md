@@ -21,6 +21,7 @@ It needs a UTF-8 terminal of 80 by 24 or more, and looks best in true color. Wit
 | 1 to 6 | Shear that sheep for her now |
 | Space, ., + - | Pause, knit one row, or change the pace |
 | s | Pick a stretch: move to one end, press m, move to the other and press Enter |
+| < > while picking | Ask for the stretch one time fewer, or one more |
 | ?, q | Help, and quit, putting the scarf away |
 
 To try something, press `l`, choose "Ladders and ropes", press Enter and then `k`. Then edit its second habit, and see what else could follow a gap.
@@ -32,6 +33,14 @@ A stretch is saved in the current folder, under a name such as `scarf-1-3.txt`. 
     Row 2 (WS): in teal, k13, LPC, RPC, k13. [uses 30, leaves 30]
     Row 3 (RS): in teal, p12, RPC, p2, LPC, p12. [uses 30, leaves 30]
     Bind off 30 stitches.
+
+## Repeating a stretch
+
+While you pick a stretch, `>` asks for it one more time and `<` one fewer, from 1 to 99. The count is 1 each time you press `s`, and stays as it is when you move or mark an end, or when a save fails. Above 1, the panel shows it, as in "20 times, 320 rows in all". The file is then named as in `scarf-35-50-x20.txt`, or `scarf-35-50-x20.2.txt` if that's taken. Its first line ends with the count, and this comes just before the bind-off:
+
+    Repeat rows 1 to 16 until you have knitted them 20 times (320 rows in all).
+
+To be repeated, a stretch has to **end as wide as it starts**, so that row 1 has the right number of stitches again, and have **an even number of rows**, so that row 1 is on the right side again. Otherwise the panel says what's wrong, and Enter says "Not saved". Move an end, or go back to a count of 1.
 
 ## Putting a scarf away
 

@@ -1,4 +1,4 @@
-// The page that lists every key, and says how to read the scarf and put it away.
+// The page that lists every key, and says how to read the scarf, put it away and repeat a stretch.
 import colors { ColorSupport }
 import extra/term_ui as ui
 import extra/tui { Frame, Style }
@@ -16,6 +16,7 @@ const keys = """
   [ ]    try it earlier or later     u      undo a change of habits or turn
   Space  pause                       s      save a stretch as instructions
   . + -  one row, faster, slower     q      quit, and put the scarf away
+  < >    after s, ask for the stretch fewer or more times
   """
 
 const putting_away = [
@@ -31,6 +32,12 @@ const putting_away = [
   "A file that's damaged, can't be read, isn't a sound scarf or is open in another program is "
     + "refused, and left alone.",
 ]
+
+const repeating =
+  "While you pick a stretch, > asks for it one more time and < one fewer, from 1 to "
+    + "99. The instructions then say to repeat it, and their name has the count, as in "
+    + "scarf-35-50-x20.txt. To be repeated, a stretch has to end as wide as it starts, and have an "
+    + "even number of rows."
 
 const legend_columns = 4
 const legend_width = 18
@@ -53,6 +60,7 @@ fn show_topics(zoom: Zoom, support: ColorSupport) {
   ui.text(keys)
   ui.canvas(height: :fixed(2), (edit frame) => draw_legend(edit frame, zoom, support))
   for paragraph in putting_away { ui.text(paragraph) }
+  ui.text(repeating)
 }
 
 fn draw_legend(edit frame: Frame, zoom: Zoom, support: ColorSupport) {

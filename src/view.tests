@@ -330,6 +330,13 @@ test "the help goes on to explain putting a scarf away" {
   expect page.contains("valley.scarf") and page.contains("left alone.") and not page.contains("…")
 }
 
+test "the help explains repeating a stretch" {
+  var player = Player.new()
+  expect player.press("?").contains("< >    after s, ask for the stretch fewer or more times")
+  page = player.press(page_down.repeat(2))
+  expect page.contains("> asks for it one more time") and page.contains("number of rows.")
+}
+
 test "on 100 columns, the help shows a knit as the scarf does" {
   var player = Player.new(100)
   expect player.screen().contains("vvvv") and player.press("?").contains("v  a knit")
