@@ -68,7 +68,9 @@ To be repeated, a stretch has to **end as wide as it starts**, so that row 1 has
 - When the circle knits a row, each stitch comes from its knitter's own ball for as long as that lasts, and then from the fleece of the woolliest sheep with another color of that shade. Her balls shorten by just what she knitted, and nobody else's change. Shearing a sheep replaces just the selected knitter's ball of that shade. No other command, such as undo or a lesson, touches anyone's yarn.
 - With each row, every fleece grows at the same rate up to a full ball, from where it was or from being shorn. That no sheep is shorn needlessly, and where a shorn one wanders, are only tested.
 - The lines that instructions are written from have exactly the stretch's stitches, in knitting order, with the same counts. Putting them into words is only tested.
-- Saving writes nothing but the instructions for the stretch that's picked, and nothing else writes a file but putting a scarf away. Unless one was written, the only message that it can give is "Not saved". How the keys move the stretch, and what the file is called, are only tested.
+- A stretch is refused for its count just when that's above 1 and it ends at another width than it starts, or has an odd number of rows. Going through any other stretch's lines as often as its count says, each row uses the stitches that the one before left, and is worked from the side that it names. The words that ask for the repeats, and the rows in all, are only tested.
+- Changing the count changes nothing else, so the scarf, its knitters and undo are left alone. It starts at 1, goes by one as far as 1 or 99, and stays as it is when an end is moved or marked, or a save fails. Which keys change it is only tested.
+- Saving writes nothing but the instructions for the stretch that's picked, with its count, and nothing else writes a file but putting a scarf away. Unless one was written, the only message that it can give is "Not saved". How the keys move the stretch, and what the file is called, are only tested.
 - Saving instructions only ever creates a new file, so none is overwritten. That relies on the file system: on a few, such as some shared folders, another program's file could be replaced if it's created at the same instant.
 - What's packed to be put away, and what's made of it again, has the same rows, knitters, sheep, turn, pace and selection. The checksum never refuses a file that's as it was written. That the bytes between read back as the same scarf is only tested.
 - A scarf that's taken up keeps the rules about widths, stitch counts, yarn and sheep. Those are checked each time that one is read.
@@ -78,7 +80,7 @@ To be repeated, a stretch has to **end as wide as it starts**, so that row 1 has
 
 ## What's only tested
 
-- **The instructions' words.** Two readers knit from the text and compare the fabric. One knows the abbreviations. The other does just what the list of meanings says, and checks which loop goes through which, how each join leans and which strand of a cable is on top, and that a bobble ends as one stitch. Nobody has yet knitted the instructions in wool.
+- **The instructions' words.** Two readers knit from the text, with its repeats, and compare the fabric. One knows the abbreviations. The other does just what the list of meanings says, and checks which loop goes through which, how each join leans and which strand of a cable is on top, and that a bobble ends as one stitch. Nobody has yet knitted the instructions in wool.
 - **Saving** on a disk that fails or loses power, and several saves at once.
 - **Putting a scarf away:** when it happens, the names, the question on q, the refusals, and that the scarf goes on as if it had never stopped. At each step of a write, tests fail the disk, cut the power, start a second program and write over the file. The built program takes up 150,000 rows, and puts them away while keys are pressed.
 - **The screen,** which is read back cell by cell for its stitches, its colors and the marks beside a stretch, and the words that habits are shown in. Every stitch is checked to be visible with 16, 256 or all colors, and the help's key to match the scarf.

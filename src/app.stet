@@ -61,6 +61,10 @@ pub type App {
   claim every method except [toggle_keeping] {
     if @is_kept { old @is_kept and @circle.holder == (old @circle).holder }
   }
+  // A count stays as it is for as long as its stretch is being picked.
+  claim every method except [start_picking, change_times] {
+    if old @mode is :picking(was) and @mode is :picking(picked) { picked.times == was.times }
+  }
   // Yarn comes only from the sheep, so undo and lessons leave every basket alone.
   claim every method except [knit_row, give_fleece] {
     every seat in 0..circle_size {
@@ -267,6 +271,8 @@ fn App.tell(edit self, take notice: Text) {
 pub fn App.clear_notice(edit self) { @notice.clear() }
 
 pub fn App.start_picking(edit self) {
+  claim if @circle.scarf.newest() > 0 { @mode is :picking(picked) and picked.times == 1 }
+
   newest = RowNumber.of(@circle.scarf.newest()) else {
     @tell("Nothing has been knitted yet.")
     return
@@ -287,6 +293,12 @@ pub fn App.drop_anchor(edit self) {
 
 // Asks for the stretch one more time, or one fewer.
 pub fn App.change_times(edit self, step: Step) {
+  // Nothing changes but the count, which stops at either end.
+  claim identical(self, App { ..old self, mode: @mode })
+  claim if old @mode is :picking(was) {
+    @mode == :picking(Stretch { ..was, times: (was.times + step).clamp(1, 99) })
+  }
+
   :picking(picked) = @mode else return
   times = Times.of(picked.times + step) else return
   @mode = :picking(Stretch { ..picked, times })

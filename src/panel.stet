@@ -28,6 +28,8 @@ pub fn show(edit app: App) {
 }
 
 fn show_stretch(picked: Stretch, scarf: Scarf) {
+  require picked.last() <= scarf.newest()
+
   count = picked.row_count()
   var summary = "Rows {picked.first()} to {picked.last()} ({count.with_noun("row", "rows")})"
   if picked.times > 1 {

@@ -1,6 +1,7 @@
 // A stretch of the scarf, put in the order that a person would knit it.
 import ./scarf { Scarf }
 import ./stitch { Stitch, left_by, taken_by }
+import ./stretch { Stretch, can_be_knitted }
 
 // A flat scarf is turned after each row. Facing its front, one works from right to left. Facing its
 // back, one works the other way, as the front sees it.
@@ -69,6 +70,17 @@ pub fn lines_for(scarf: Scarf, first: Size, last: Size) -> List<Line> {
   }
 
   lines
+}
+
+// Nobody who goes through the lines as often as she's told has stitches left over, runs short or
+// finds the work facing the wrong way, however many rows she has done.
+pub proof fn repeats_follow_on(scarf: Scarf, picked: Stretch, done: Size) {
+  require can_be_knitted(picked, scarf)
+  require 1 <= done < picked.row_count() * picked.times
+
+  spec lines = lines_for(scarf, picked.first(), picked.last())
+  claim lines[done % lines.size].uses == lines[(done - 1) % lines.size].leaves
+  claim (lines[done % lines.size].side is :front) == (done % 2 == 0)
 }
 
 test "a row on the front is worked from right to left, with repeats gathered" {

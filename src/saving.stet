@@ -2,7 +2,7 @@
 import io
 import ./instructions
 import ./scarf { Scarf }
-import ./stretch { Stretch }
+import ./stretch { Snag, Stretch, can_be_knitted }
 
 // Returns the name of the new file, which gets a number of its own if the usual one is taken.
 pub fn save(scarf: Scarf, stretch: Stretch) -> Text {
@@ -17,6 +17,10 @@ pub fn save(scarf: Scarf, stretch: Stretch) -> Text {
   }
 
   claim if succeeds { last save_if_free(result, _) returned true }
+
+  // Just the stretches that can't be knitted are refused, and nothing is written for those.
+  claim (fails Snag) == not can_be_knitted(stretch, scarf)
+  claim before io.save_new(_, _, _) { can_be_knitted(stretch, scarf) }
 
   if stretch.snag(scarf) is some(snag) { fail snag }
 

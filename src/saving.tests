@@ -1,7 +1,6 @@
 import sim
 import system { FakeDisk, FakeLog }
 import tasks
-import ./stretch { Snag }
 import ./village
 
 fn disk_with_notes() -> FakeDisk {

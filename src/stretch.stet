@@ -1,5 +1,6 @@
 // A stretch of rows that's being picked. One end stays put while the other moves.
 import ./scarf { Scarf }
+import ./stitch { left_by, taken_by }
 
 // The cast-on is row 0, which isn't a row to knit.
 pub type RowNumber = Size where it >= 1
@@ -31,9 +32,20 @@ pub fn Stretch.row_count(self) -> Size { @last() - @first() + 1 }
 
 pub fn Stretch.has(self, row: Int) -> Bool { @first() <= row <= @last() }
 
+// A stretch can always be knitted once. To be repeated, it has to end as wide as it starts, after
+// an even number of rows.
+pub spec fn can_be_knitted(picked: Stretch, scarf: Scarf) -> Bool {
+  first = min(picked.anchor, picked.cursor)
+  last = max(picked.anchor, picked.cursor)
+  if last >= scarf.rows.size { return false }
+  ends_meet = taken_by(scarf.rows[first].stitches) == left_by(scarf.rows[last].stitches)
+  picked.times == 1 or (ends_meet and (last - first + 1) % 2 == 0)
+}
+
 // Returns none if these rows of the scarf can be knitted as many times as were asked for.
 pub fn Stretch.snag(self, scarf: Scarf) -> Snag? {
   require @last() <= scarf.newest()
+  claim (result is none) == can_be_knitted(self, scarf)
 
   if @times == 1 { return none }
   starts = scarf.rows[@first()].stitches.sum(stitch => stitch.kind.takes)
