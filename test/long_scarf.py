@@ -1,5 +1,5 @@
 #!/usr/bin/env python3
-"""Has the built program, $PROGRAM, knit a long scarf and save all of it, and checks the counts."""
+"""Has the built program, $PROGRAM, knit a long scarf, save it and repeat it, and checks the counts."""
 import fcntl
 import os
 import pty
@@ -12,30 +12,35 @@ import threading
 
 rows = int(sys.argv[1]) if len(sys.argv) > 1 else 10_000
 
-keyboard, terminal = pty.openpty()
-fcntl.ioctl(terminal, termios.TIOCSWINSZ, struct.pack("4H", 24, 80, 0, 0))
-program = subprocess.Popen([os.environ["PROGRAM"], "--seed", "7"], stdin=terminal, stdout=terminal)
-os.close(terminal)
 
-screen = b""
-while b"Ada" not in screen:
-    screen += os.read(keyboard, 4096)
+def knit_and_save(picking_keys):
+    """Knits row by row, picks a stretch with these keys, saves it and quits."""
+    keyboard, terminal = pty.openpty()
+    fcntl.ioctl(terminal, termios.TIOCSWINSZ, struct.pack("4H", 24, 80, 0, 0))
+    command = [os.environ["PROGRAM"], "--seed", "7"]
+    program = subprocess.Popen(command, stdin=terminal, stdout=terminal)
+    os.close(terminal)
+
+    screen = b""
+    while b"Ada" not in screen:
+        screen += os.read(keyboard, 4096)
+
+    def type_keys():
+        with open(keyboard, "wb", closefd=False) as keys:
+            keys.write(b"." * rows + b"s" + picking_keys + b"\rqn")
+
+    threading.Thread(target=type_keys, daemon=True).start()
+    try:
+        while os.read(keyboard, 65536):
+            pass
+    except OSError:
+        pass  # On Linux, this is how a read says that the program has closed the terminal.
+
+    assert program.wait() == 0
 
 
-def type_keys():
-    """Knits row by row, picks everything back to the first row, saves it and quits."""
-    with open(keyboard, "wb", closefd=False) as keys:
-        keys.write(b"." * rows + b"s" + b"]" * (rows // 500 + 2) + b"\rqn")
-
-
-threading.Thread(target=type_keys, daemon=True).start()
-try:
-    while os.read(keyboard, 65536):
-        pass
-except OSError:
-    pass  # On Linux, this is how a read says that the program has closed the terminal.
-
-assert program.wait() == 0
+to_first_row = b"]" * (rows // 500 + 2)
+knit_and_save(to_first_row)
 
 # The knitters may have done a few rows by themselves before the first key paused them.
 (name,) = [name for name in os.listdir() if name.startswith("scarf-")]
@@ -52,3 +57,19 @@ for number, uses, leaves in counts:
     assert uses == on_needle, f"row {number} uses {uses} of {on_needle}"
     on_needle = leaves
 assert text.endswith(f"Bind off {on_needle} stitches.\n")
+
+# The same seed knits the same scarf. Repeat as much of it as can be, as many times as can be.
+cast_on = counts[0][1]
+end = max(int(number) for number, _, leaves in counts[1::2] if leaves == cast_on)
+assert end > rows * 0.9, end
+jumps, steps = divmod(end - 1, 500)
+knit_and_save(to_first_row + b"m" + b"[" * jumps + b"\x1b[A" * steps + b">" * 98)
+
+with open(f"scarf-1-{end}-x99.txt") as file:
+    repeated = file.read()
+assert repeated.splitlines()[-end - 3:] == [
+    f"Cast on {cast_on} stitches.",
+    *re.findall(r"^Row .*", text, re.MULTILINE)[:end],
+    f"Repeat rows 1 to {end} until you have knitted them 99 times ({end * 99:,} rows in all).",
+    f"Bind off {cast_on} stitches.",
+]
