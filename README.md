@@ -63,20 +63,20 @@ To be repeated, a stretch has to **end as wide as it starts**, so that row 1 has
 - Each stitch is chosen by the first of its knitter's habits that matches, or is a plain knit if none does. That includes what each condition matches, and that a habit sees the loops of the newest row, in order and in their own colors. Which loops each kind of stitch takes and leaves is only tested.
 - Every row uses exactly the stitches that the row before it left.
 - Whatever the habits, knitting a row comes to an end and adds one row, and the scarf stays from 1 to 40 stitches wide. That the timer keeps asking for rows is only tested.
-- When a knitter has done her turn, the scarf goes to her neighbor, unless she's keeping it or a habit of hers is being edited. Only the selected knitter can be asked to keep it, and that request never passes to another. Knitting never changes anyone's habits or turn.
+- When a knitter has done her turn, the scarf goes to her neighbor, unless she's keeping it or a habit of hers is being edited. Only the selected knitter can be asked to keep it, and that request never passes to another. Making a row's stitches changes nobody's habits or length of turn. That those change only when you ask is only tested.
 - No key or timer changes or drops a row that's been knitted.
 - When the circle knits a row, each stitch comes from its knitter's own ball for as long as that lasts, and then from the fleece of the woolliest sheep with another color of that shade. Her balls shorten by just what she knitted, and nobody else's change. Shearing a sheep replaces just the selected knitter's ball of that shade. No other command, such as undo or a lesson, touches anyone's yarn.
 - With each row, every fleece grows at the same rate up to a full ball, from where it was or from being shorn. That no sheep is shorn needlessly, and where a shorn one wanders, are only tested.
 - The lines that instructions are written from have exactly the stretch's stitches, in knitting order, with the same counts. Putting them into words is only tested.
-- A stretch is refused for its count just when that's above 1 and it ends at another width than it starts, or has an odd number of rows. Going through any other stretch's lines as often as its count says, each row uses the stitches that the one before left, and is worked from the side that it names. The words that ask for the repeats, and the rows in all, are only tested.
+- A count above 1 is refused if the stretch ends at another width than it starts, or has an odd number of rows. No other count is refused. Through every repeat, each row uses the stitches that the one before left, and falls on the side that the instructions say. The words that ask for the repeats, and the rows in all, are only tested.
 - Changing the count changes nothing else, so the scarf, its knitters and undo are left alone. It starts at 1, goes by one as far as 1 or 99, and stays as it is when an end is moved or marked, or a save fails. Which keys change it is only tested.
-- Saving writes nothing but the instructions for the stretch that's picked, with its count, and nothing else writes a file but putting a scarf away. Unless one was written, the only message that it can give is "Not saved". How the keys move the stretch, and what the file is called, are only tested.
+- Saving writes nothing but the instructions for the stretch that's picked, with its count, and nothing else writes a file but putting a scarf away. If the instructions weren't written, the only message that saving can give is "Not saved". How the keys move the stretch, and what the file is called, are only tested.
 - Saving instructions only ever creates a new file, so none is overwritten. That relies on the file system: on a few, such as some shared folders, another program's file could be replaced if it's created at the same instant.
-- What's packed to be put away, and what's made of it again, has the same rows, knitters, sheep, turn, pace and selection. The checksum never refuses a file that's as it was written. That the bytes between read back as the same scarf is only tested.
+- The rows, knitters, sheep, turn, pace and selection are all gathered to be put away, and all restored when a scarf is taken up. The checksum never refuses a file that's as it was written. Turning the scarf into bytes and back is only tested.
 - A scarf that's taken up keeps the rules about widths, stitch counts, yarn and sheep. Those are checked each time that one is read.
-- Taking up a scarf writes nothing, whether or not it's refused, and casting one on replaces nothing.
-- Putting a scarf away writes just that scarf, and never in place. It replaces a file only after a check that it's the scarf's own, and succeeds only once what it wrote has been synced. The check itself is only tested.
-- No index, sum or assumption in the program's own code can crash it, short of a count that passes 2^56. That leaves out the terminal library, and running out of memory.
+- Taking up a scarf writes nothing, whether or not it's refused. That casting one on never replaces a file is only partly proved: it never moves another file over one, but no claim rules out writing over one.
+- A scarf is put away by writing a whole new file. That replaces the old one only after a check that it's the scarf's own, and the write succeeds only once it's safely on the disk. The check itself is only tested. So is that your latest scarf is the one that's written, that this happens before the program ends, and that you're told if it fails.
+- No index, sum or assumption in the program's own code can crash it, short of a count that passes 2^56. That leaves out Stet's libraries, such as those for the terminal and files, and running out of memory.
 
 ## What's only tested
 
