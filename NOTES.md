@@ -1,8 +1,7 @@
 # Notes
 
 ## Open questions about the spec
-- **What if a stretch ends wider or narrower than it starts?** The ticket repeats any stretch, but its row 1 would then have too many stitches or too few the second time, which breaks rules 2 and 3. Here it isn't saved with a count above 1. The alternative is to add shaping rows that aren't in the scarf.
-- **What if a stretch has an odd number of rows?** Knitted flat, its row 1 would fall on the wrong side the second time, so every other repeat would come out back to front, which breaks rule 3. Here it isn't saved with a count above 1 either. The alternative is to write its rows out twice, once from each side.
+None.
 
 ## Rules that must always hold
 1. Each stitch is chosen by the first of its knitter's habits that matches the row below.
@@ -14,6 +13,8 @@
 7. Saving instructions never overwrites a file. The only file that's ever replaced is a scarf's own, by that same scarf.
 8. A scarf that's taken up goes on exactly as if it had never been put away. Undo aside, the same keys give the same rows in the same colors.
 9. No crash, failed write or second program loses or changes a row that's been put away.
+10. However a named scarf's program ends, short of a kill or a power cut, its newest row is put away or I'm told that it isn't.
+11. A row's instructions make the same fabric from either side.
 
 ## Other rules
 - A habit doesn't match if its stitch needs more of the row below than is left, or would put more than 40 stitches on the needle, counting those still to be worked. The next habit is tried.
@@ -25,7 +26,7 @@
 - A habit can also ask for a place in the row, a row of the knitter's turn, or a width. Narrow is under 24 stitches, and wide is over 30. "Every 4th stitch" and the like are counted from the middle.
 - Each knitter holds a deep yarn and a pale one, and a habit says which to use.
 - When a ball runs out, the woolliest sheep with another color of that shade is shorn. It always has some wool, so nobody waits. What was left of the old ball is dropped.
-- Editing a habit or teaching a lesson hands that knitter the scarf, and starts her turn afresh. Undo doesn't unravel what she has knitted.
+- Editing a habit or teaching a lesson hands that knitter the scarf, and starts her turn afresh. Esc in the editor doesn't give it back, and undo doesn't unravel what she has knitted.
 - Being asked to keep the scarf is personal. It ends when the scarf is handed to another knitter.
 - A new habit goes before the selected one.
 - A row number that's too long for the margin shows just its end, as in `…0010`. The panel and the status line give it in full.
@@ -44,8 +45,9 @@
 - `.scarf` is an empty name. A link, a folder or a pipe isn't a scarf. A scarf can't be opened on a disk that has no locks.
 - A scarf whose file has been deleted or replaced no longer holds that name, so a second program may cast on or take up another scarf there.
 - If the disk fails only at the very last step, the screen says "Not put away" although the file has the newer scarf, since a power cut could still bring back the older.
+- A scarf with no name is lost without a word when the terminal closes, or the program is told to stop.
 - If y fails for a scarf with no name, Esc takes the request back, and nothing tries again. The scarf still has no name, and "Not put away" stays on the screen until q and y succeed.
 - The next free name adds a number to the name as it was typed, so `winter-2` goes to winter-2-2.scarf. A scarf that was opened as `winter` goes to winter-2.scarf, and from there to winter-3.scarf.
-- A read-only scarf opens, and says "Not put away" after a change. It isn't refused if another program has it open, since that can't be told without writing.
+- A read-only scarf opens, and says "Not put away" after a change. It doesn't go on under another name. It isn't refused if another program has it open, since that can't be told without writing.
 - q asks in the help too, and Esc goes back there. If a try succeeds while the question is open, the question stays.
 - n exits with 0, and Ctrl-C with 130, even if the scarf wasn't put away. If the last try failed, both say so on standard error.
