@@ -1,73 +1,14 @@
 #!/usr/bin/env python3
 """Has the built program, $PROGRAM, put away a scarf of 150,000 rows, on a real disk and terminal."""
-import fcntl
 import os
-import pty
-import re
-import select
 import shutil
 import signal
-import struct
 import subprocess
-import termios
-import threading
 import time
 
+from sitting import Sitting, take_up
+
 ROWS = 150_000
-
-
-class Sitting:
-    """A run of the program, on a terminal that sends it SIGHUP when it's closed."""
-
-    def __init__(self, name, lines=24, columns=80):
-        self.keyboard, terminal = pty.openpty()
-        fcntl.ioctl(terminal, termios.TIOCSWINSZ, struct.pack("4H", lines, columns, 0, 0))
-        self.program = subprocess.Popen(
-            [os.environ["PROGRAM"], name, "--seed", "7"],
-            stdin=terminal,
-            stdout=terminal,
-            stderr=terminal,
-            start_new_session=True,
-            preexec_fn=lambda: fcntl.ioctl(0, termios.TIOCSCTTY, 0),
-        )
-        os.close(terminal)
-
-    def type(self, keys):
-        with open(self.keyboard, "wb", closefd=False) as keyboard:
-            keyboard.write(keys)
-
-    def wait_for(self, pattern, seconds):
-        """The program may move the cursor in place of writing a space, so that counts as one."""
-        deadline = time.monotonic() + seconds
-        drawn = b""
-        while not (found := re.search(pattern, re.sub(rb"\x1b\[[\d;]+H", b" ", drawn))):
-            left = max(deadline - time.monotonic(), 0)
-            assert select.select([self.keyboard], [], [], left)[0], (pattern, drawn[-500:])
-            drawn += os.read(self.keyboard, 65536)
-        return found
-
-    def knit_to(self, row):
-        """Knits one row, which has to show within a second. Ctrl-L has the status drawn whole."""
-        self.type(b".\x0c")
-        self.wait_for(b"Row %d," % row, 1)
-
-    def finish(self, keys):
-        """Types the keys, and returns all that's printed until the program exits with 0."""
-        threading.Thread(target=self.type, args=(keys,), daemon=True).start()
-        printed = bytearray()
-        try:
-            while chunk := os.read(self.keyboard, 65536):
-                printed += chunk
-        except OSError:
-            pass  # On Linux, this is how a read says that the program has closed the terminal.
-        assert self.program.wait() == 0
-        return printed
-
-
-def take_up(name):
-    """Returns the sitting and its row, which has to show within five seconds."""
-    sitting = Sitting(name)
-    return sitting, int(sitting.wait_for(rb"Row (\d+), \d+ wide, paused", 5)[1])
 
 
 def expect_in_use(name):
