@@ -11,6 +11,7 @@ import tempfile
 import termios
 import threading
 import time
+import traceback
 from concurrent.futures import ThreadPoolExecutor
 
 
@@ -86,6 +87,7 @@ class Sitting:
         shutil.copy(f"{self.folder}/winter.scarf", elsewhere)
         second, row = take_up("winter", folder=elsewhere)
         second.finish(b"q")
+        os.close(second.keyboard)
         return row
 
 
@@ -122,7 +124,8 @@ def check_all(cases):
     """Runs the cases side by side. Each is a function and its arguments."""
     with ThreadPoolExecutor(16) as pool:
         errors = [run.exception() for run in [pool.submit(*case) for case in cases]]
-    for (check, *arguments), error in zip(cases, errors):
+    for case, error in zip(cases, errors):
         if error:
-            print(f"{check.__name__}{tuple(arguments)}: {error!r}")
+            print(*[getattr(part, "__name__", repr(part)) for part in case])
+            traceback.print_exception(error)
     assert not any(errors), f"{sum(map(bool, errors))} of {len(cases)} cases failed"
