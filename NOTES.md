@@ -50,4 +50,6 @@ None.
 - The next free name adds a number to the name as it was typed, so `winter-2` goes to winter-2-2.scarf. A scarf that was opened as `winter` goes to winter-2.scarf, and from there to winter-3.scarf.
 - A read-only scarf opens, and says "Not put away" after a change. It doesn't go on under another name. It isn't refused if another program has it open, since that can't be told without writing.
 - q asks in the help too, and Esc goes back there. If a try succeeds while the question is open, the question stays.
+- On the way out, the screen stays up until the scarf has been put away.
+- A terminal that falls half a second behind misses frames, and is drawn afresh when it catches up. If it's still frozen when a signal ends the program, it's left on the scarf's screen.
 - n exits with 0, and Ctrl-C with 130, even if the scarf wasn't put away. If the last try failed, both say so on standard error.

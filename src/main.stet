@@ -10,12 +10,15 @@ import io
 import screen_io { ScreenIo }
 import sockets
 import system { unquoted_line }
-import terminal
+import tasks
+import terminal { Screen }
+import unix { SignalKind }
 import extra/term_ui as ui
 import ./app { App }
 import ./parcel { Flaw }
 import ./porter
 import ./shelf { InUse, Shelf, extension }
+import ./spool { SpooledScreen }
 import ./view
 
 // Apart from a scarf's own file, the only thing that's done to files is to make a new one.
@@ -36,25 +39,68 @@ data Options {
 
 Options is cli.Cli { name as "NAME", seed as "--seed N" }
 
-// How long the program has to finish after a signal such as SIGTERM.
+const stop_signals: List<SignalKind> = [:hup, :int, :quit, :term]
+
+// How long the program has to finish after one of those, and how much of it the terminal gets.
 const time_to_stop = 5s
+const time_for_terminal = 2s
+
+// If a signal interrupts `work`, the program exits by that signal, however it then ends.
+fn until_stopped<R>(work: fn() -> R) -> R {
+  (outcome, received) = sockets.until_signal(stop_signals, time_to_stop, work)
+  if received is some(signal) { Signals.exit_with_signal(signal) }
+  outcome
+}
+
+fn run_view(edit app: App, screen: Screen) -> ui.Ending {
+  with ScreenIo = screen.io() {
+    spool.alongside(() => with ScreenIo = SpooledScreen { screen } {
+      support = ScreenIo.palette()
+
+      // `ui.run` would copy the whole scarf for each event, and the scarf grows forever.
+      ui.run_without_undo(
+        ui.Options { uses_mouse: false, redraw_on: porter.changed },
+        (edit provider) => with ui.View = edit provider { view.show(edit app, support) },
+      )
+    })
+  }
+}
+
+// Puts the scarf away once the view has ended, or says that it couldn't.
+fn see_to_scarf(app: App, ending: ui.Ending) {
+  // A terminal that closes may send more than one signal.
+  sockets.ignore_signals(stop_signals, () => tasks.uncanceled(forever, () => {
+    _ = porter.wait()
+
+    // After q, the scarf has been put away already, or the user has said not to.
+    if ending != :quit and porter.report().name is not none { _ = porter.put_away(app.parcel()) }
+  }))
+
+  if porter.report().problem is some(why) { Log.line("scarf: Not put away: {unquoted_line(why)}") }
+}
+
+// Leaving the screen blocks the whole program until the terminal takes output, so wait for that
+// here, where a signal is noticed. After one, a terminal that's frozen is left as it is.
+fn wait_for_terminal() {
+  if until_stopped(spool.flush) or tasks.uncanceled(time_for_terminal, spool.flush) { return }
+  tasks.quit(1)
+}
 
 // Takes over the terminal, runs the view until it ends, and then puts the terminal back.
 fn run_on_screen(edit app: App) -> ui.Ending {
   // The event loop keeps every row too.
   claim app.circle.scarf.rows.starts_with(old app.circle.scarf.rows)
 
-  (ending, received) = terminal.full_screen(time_to_stop, screen => with ScreenIo = screen.io() {
-    support = ScreenIo.palette()
+  (ending, received) = terminal.full_screen(time_to_stop, screen => {
+    view_ending = until_stopped(() => run_view(edit app, screen))
 
-    // `ui.run` would copy the whole scarf for each event, and the scarf grows forever.
-    ui.run_without_undo(
-      ui.Options { uses_mouse: false, redraw_on: porter.changed },
-      (edit provider) => with ui.View = edit provider { view.show(edit app, support) },
-    )
+    // The scarf comes first, since the terminal may never answer.
+    see_to_scarf(app, view_ending)
+    wait_for_terminal()
+    view_ending
   })
 
-  // If a signal stopped the program, it exits by that signal once main has returned.
+  // A terminal that has closed counts as SIGHUP, whether or not that was sent.
   if received is some(signal) { Signals.exit_with_signal(signal) }
   ending
 }
@@ -68,7 +114,7 @@ fn open(name: Str?, seed: Int) -> (App, Shelf) {
   (app, place)
 }
 
-// Runs the screen, and then sees to the scarf. Returns the exit code.
+// Runs the screen, and then says where the scarf is, if that has changed. Returns the exit code.
 fn tend(edit app: App) -> u8 {
   first_name = porter.report().name
   ending: ui.Ending? = some(run_on_screen(edit app)) catch e {
@@ -76,18 +122,7 @@ fn tend(edit app: App) -> u8 {
     none
   }
 
-  // A terminal that closes may send more than one signal.
-  sockets.ignore_signals([:hup, :int, :quit, :term], () => {
-    _ = porter.wait()
-
-    // After q, the scarf has been put away already, or the user has said not to.
-    if ending != :quit and porter.report().name is not none { _ = porter.put_away(app.parcel()) }
-  })
-
-  report = porter.report()
-  if report.problem is some(why) { Log.line("scarf: Not put away: {unquoted_line(why)}") }
-
-  if report.name is some(name) and name != first_name {
+  if porter.report().name is some(name) and name != first_name {
     Console.print("The scarf is in {unquoted_line(name + extension)}")
   }
 

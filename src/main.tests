@@ -2,7 +2,7 @@
 import sockets { FakeSignals }
 import system { FakeDisk, FakeEnv, FakeLog, FakeStdin, FakeStdout }
 import unix { FakeTerminal }
-import extra/tui { Pane }
+import extra/tui { Frame, Pane }
 import ./cells { cells_of }
 
 with Env = FakeEnv.new(),
@@ -41,10 +41,7 @@ test "Ada's first cable can be seen on a terminal that lacks true color" {
   Stdin.after(1s, "qn")
   expect main() == 0
 
-  // Play all that was drawn, up to where the program left the screen.
-  var pane = Pane.new(80, 24, 0)
-  _ = pane.push(Stdout.out.cut_bytes("\x1b[?1049l").0)
-  newest = cells_of(pane.frame(0))[3][..46].filter(cell => cell.mark != " ")
+  newest = cells_of(last_screen())[3][..46].filter(cell => cell.mark != " ")
   expect newest.size == 30
   expect newest.all(cell => cell.style.color != cell.style.background)
 }
@@ -65,4 +62,46 @@ test "the terminal is put back after SIGTERM" {
 test "it says so if there's no terminal" {
   Terminal.attached = false
   expect main() == 1 and Log.lines.any(line => line.contains("can't use the terminal"))
+}
+
+// A terminal that takes nothing between these two times.
+data Thawing { from: MonotonicTime, until: MonotonicTime }
+
+Thawing is Stdout {
+  fn write(self, output: [u8]) { Stdout.write(output) }
+  fn flush(self) -> Stdout.flush { :done }
+
+  fn write_unbuffered(self, output: [u8], _more_ms: Int) -> Stdout.write_unbuffered {
+    now = Clock.monotonic()
+    if @from <= now < @until and tasks.sleep(@until - now) is not :woke { return :canceled }
+    Stdout.write(output)
+    :done
+  }
+}
+
+// Plays all that was drawn, up to where the program left the screen.
+fn last_screen() -> Frame {
+  var pane = Pane.new(80, 24, 0)
+  _ = pane.push(Stdout.out.cut_bytes("\x1b[?1049l").0)
+  pane.frame(0)
+}
+
+// Knits 30 rows in three seconds, and returns the screen as it is some time later.
+fn screen_after_freeze(freeze: Duration) -> Frame {
+  Stdout.out.clear()
+  Env.arguments = ["--seed", "7"]
+  for row in 1..=30 { Stdin.after(100ms * row, ".") }
+  Stdin.after(60s, "\x03")
+  from = Clock.monotonic() + 1s
+  with Stdout = Thawing { from, until: from + freeze } { expect main() == 130 }
+  last_screen()
+}
+
+test "a terminal that was frozen catches up by itself, without every frame that it missed" {
+  run_as_written()
+  expected = cells_of(screen_after_freeze(0s))
+  all_frames = Stdout.out.size
+  expect last_screen().text().contains("Row 30,")
+  expect cells_of(screen_after_freeze(each(1700ms, 30s))) == expected
+  expect Stdout.out.size < all_frames
 }
