@@ -1,5 +1,6 @@
 // These tests run the real main as processes on a simulated machine, for more than one sitting.
 import sim
+import unix { SignalKind }
 import extra/tui
 import server/scenarios { HostProcess, read_file_bytes, start_command, write_file }
 import ./main
@@ -135,6 +136,39 @@ test "a scarf is put away when the program is told to stop, or its terminal clos
     }
 
     expect program.wait_for_exit(1s) is not none and row_in("winter.scarf") == 10
+  })
+}
+
+// Returns a program whose file still holds row 40.
+fn winter_at_row_50() -> HostProcess {
+  leave(sit_down("winter --seed 7"), ".".repeat(40) + "q")
+  program = sit_down("winter", 40)
+  knit(program, 40, 50)
+  program
+}
+
+test "a slow disk gets the time that it needs when the program is stopped" with scenarios {
+  on_machine(() => {
+    program = winter_at_row_50()
+    scenarios.set_disk_fault(:slow(each(3s, 2s)))
+    signal: SignalKind = each(:term, :hup)
+    program.signal(signal)
+    expect program.wait_for_exit(20s) == 128 + signal.number and program.stderr() == ""
+    expect file_names() == ["winter.scarf"] and row_in("winter.scarf") == 50
+  })
+}
+
+test "a disk that doesn't finish is given up on after a minute or more, and it says so"
+    with scenarios {
+  on_machine(() => {
+    program = winter_at_row_50()
+    scenarios.set_disk_fault(:stalled("winter.scarf"))
+    program.signal(:term)
+    expect program.wait_for_exit(60s) is none and program.stderr() == ""
+    expect program.wait_for_exit(60s) == 143
+    expect program.stderr() == "scarf: Not put away: the disk didn't finish in 75 seconds\n"
+    scenarios.set_disk_fault(:ok)
+    expect row_in("winter.scarf") is 40 | 50
   })
 }
 

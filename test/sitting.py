@@ -7,6 +7,7 @@ import select
 import shutil
 import struct
 import subprocess
+import sys
 import tempfile
 import termios
 import threading
@@ -21,13 +22,14 @@ class Sitting:
     The terminal only takes output during the methods that read it.
     """
 
-    def __init__(self, name, lines=24, columns=80, folder=".", errors=None):
+    def __init__(self, name, lines=24, columns=80, folder=".", errors=None, under=[]):
         self.folder, self.errors = folder, errors
         self.keyboard, terminal = pty.openpty()
         self.device = os.ttyname(terminal)
         fcntl.ioctl(terminal, termios.TIOCSWINSZ, struct.pack("4H", lines, columns, 0, 0))
         self.program = subprocess.Popen(
             ["setsid", "--ctty", "env", "--default-signal"]
+            + under
             + [os.environ["PROGRAM"], name, "--seed", "7"],
             cwd=folder,
             stdin=terminal,
@@ -97,7 +99,20 @@ def take_up(name, **options):
     return sitting, int(sitting.wait_for(rb"Row (\d+), \d+ wide, paused", 5)[1])
 
 
-def winter_at_row_50():
+def delaying(calls, seconds):
+    """Returns a command to run the program under, which holds it up at each of these calls."""
+    inject = f"inject={calls}:delay_enter={seconds}s"
+    return ["strace", "-D", "-f", "-qq", "-o", os.devnull, "-e", f"trace={calls}", "-e", inject]
+
+
+def skip_without_strace():
+    if not shutil.which("strace") or subprocess.run(delaying("fsync", 1) + ["true"]).returncode:
+        with open(os.environ["SKIP_FILE"], "w") as reason:
+            reason.write("strace isn't installed, or isn't allowed to trace")
+        sys.exit(0)
+
+
+def winter_at_row_50(under=[]):
     """Returns a sitting, in a folder of its own, whose file still holds row 40."""
     folder = tempfile.mkdtemp(dir=".")
     first = Sitting("winter", folder=folder)
@@ -106,7 +121,8 @@ def winter_at_row_50():
     row = int(first.wait_for(rb"Row (\d+), \d+ wide, paused", 5)[1])
     first.finish(b"." * (40 - row) + b"q")
 
-    sitting, row = take_up("winter", folder=folder, errors=tempfile.TemporaryFile(dir="."))
+    errors = tempfile.TemporaryFile(dir=".")
+    sitting, row = take_up("winter", folder=folder, errors=errors, under=under)
     assert row == 40
     sitting.type(b"." * 10 + b"\x0c")
     sitting.wait_for(rb"Row 50,", 5)
