@@ -2,7 +2,7 @@
 import sim
 import unix { SignalKind }
 import extra/tui
-import server/scenarios { HostProcess, read_file_bytes, start_command, write_file }
+import server/scenarios { DiskFault, HostProcess, read_file_bytes, start_command, write_file }
 import ./main
 import ./parcel { Parcel }
 
@@ -169,6 +169,85 @@ test "a disk that doesn't finish is given up on after a minute or more, and it s
     expect program.stderr() == "scarf: Not put away: the disk didn't finish in 75 seconds\n"
     scenarios.set_disk_fault(:ok)
     expect row_in("winter.scarf") is 40 | 50
+  })
+}
+
+type Stop = signal(SignalKind) | closed_terminal
+
+fn stop(program: HostProcess, how: Stop) {
+  match how {
+    :signal(kind) => program.signal(kind)
+    :closed_terminal => program.close_input()
+  }
+}
+
+// The program has to end within two minutes, with its newest row in the file or one line that says
+// why not. A disk that works within a minute has to be waited for.
+fn expect_put_away_or_told(program: HostProcess, disk: DiskFault) {
+  if disk is :stalled(_) { expect program.wait_for_exit(60s) is none }
+  expect program.wait_for_exit(60s) is not none
+  scenarios.set_disk_fault(:ok)
+  if disk is :ok | :slow(_) {
+    expect program.stderr() == "" and row_in("winter.scarf") == 50
+  } else {
+    expect program.stderr().starts_with("scarf: Not put away: ")
+      and program.stderr().count("\n") == 1
+    expect row_in("winter.scarf") is 40 | 50
+  }
+}
+
+fn each_disk() -> DiskFault {
+  each(:ok, :slow(3s), :slow(9s), :stalled("."), :full, :error, :error_after(2))
+}
+
+test "whatever the disk does, a program that's stopped puts its newest row away or says so"
+    with scenarios {
+  set_time_limit(120s)
+  on_machine(() => {
+    program = winter_at_row_50()
+    disk = each_disk()
+    scenarios.set_disk_fault(disk, checks_next_run: false)
+    stop(
+      program,
+      each(Stop.closed_terminal, :signal(:term), :signal(:hup), :signal(:int), :signal(:quit)),
+    )
+
+    // The user may grow impatient.
+    if each(false, true) {
+      scenarios.wait(500ms)
+      for kind in [SignalKind.int, :term, :hup, :quit] { program.signal(kind) }
+    }
+
+    expect_put_away_or_told(program, disk)
+  })
+}
+
+test "the same goes for one that's stopped while it's already waiting for the disk" with scenarios {
+  set_time_limit(120s)
+  on_machine(() => {
+    program = winter_at_row_50()
+    disk = each_disk()
+    scenarios.set_disk_fault(disk, checks_next_run: false)
+    match each("timer", "q", "\x03", "\x1a", "s\r") {
+      "timer" => scenarios.wait(20s)
+      keys => program.type_text(keys)
+    }
+
+    scenarios.wait(500ms)
+    program.signal(:term)
+    expect_put_away_or_told(program, disk)
+  })
+}
+
+test "q and Ctrl-C wait for the disk for as long as it takes" with scenarios {
+  on_machine(() => {
+    program = winter_at_row_50()
+    scenarios.set_disk_fault(:stalled("."))
+    (key, code) = each(("q", 0), ("\x03", 130))
+    program.type_text(key)
+    expect program.wait_for_exit(10m) is none
+    scenarios.set_disk_fault(:ok)
+    expect program.wait_for_exit(1s) == code and row_in("winter.scarf") == 50
   })
 }
 
