@@ -38,7 +38,7 @@ None.
 - What came of a save is shown for 8 seconds. After a failure the stretch is still picked, so it can be tried again.
 - If the name for instructions is taken, the new file gets a number, as in `scarf-1-3.2.txt`.
 - A file is written under a hidden name, and gets its own only when it's whole. On a few shared folders that could replace one that another program writes at the same instant. That's accepted, in spite of rule 7.
-- If the program is killed while it writes, a hidden file that ends in `~` may be left. It can be deleted.
+- If the program is killed while it writes, gives up on the disk, or is stopped while it saves instructions, a hidden file that ends in `~` may be left. It can be deleted.
 - A named scarf is put away every 20 seconds if it has changed, and before Ctrl-Z suspends the program. A file that was deleted or changed is noticed at those times and on quitting, even if the scarf hasn't changed.
 - Pausing, the page that's open, the stretch that's picked and its count aren't part of a scarf, and changing them writes nothing.
 - A file that's replaced by an exact copy of itself counts as replaced. One that's only touched doesn't.
@@ -50,6 +50,6 @@ None.
 - The next free name adds a number to the name as it was typed, so `winter-2` goes to winter-2-2.scarf. A scarf that was opened as `winter` goes to winter-2.scarf, and from there to winter-3.scarf.
 - A read-only scarf opens, and says "Not put away" after a change. It doesn't go on under another name. It isn't refused if another program has it open, since that can't be told without writing.
 - q asks in the help too, and Esc goes back there. If a try succeeds while the question is open, the question stays.
-- On the way out, the screen stays up until the scarf has been put away.
+- On the way out, the screen stays up until the scarf has been put away. Once the program has been told to stop, more signals don't hurry the disk.
 - A terminal that falls half a second behind misses frames, and is drawn afresh when it catches up. If it's still frozen when a signal ends the program, it's left on the scarf's screen.
 - n exits with 0, and Ctrl-C with 130, even if the scarf wasn't put away. If the last try failed, both say so on standard error.

@@ -50,6 +50,8 @@ To be repeated, a stretch has to **end as wide as it starts**, so that row 1 has
 
 **When.** A named scarf is put away on q, on Ctrl-C, when the terminal closes or the program is told to stop, and within 30 seconds of any change, even while paused. An unchanged scarf isn't written again. After a kill or a power cut, the file holds the scarf as it was last put away.
 
+**If the disk is slow,** q and Ctrl-C wait for as long as it takes. When the program is told to stop, or its terminal closes, it ends as soon as the scarf is put away, and gives the disk up to 75 seconds for that. After that it says "Not put away" on standard error, and ends. The file is whole either way.
+
 **If the terminal is frozen,** the knitting goes on, keys still work, and the scarf is put away as usual. q and Ctrl-C then wait for the terminal before they exit. After a signal such as SIGTERM, it only gets a few seconds.
 
 **Without a name,** nothing is written unasked. q asks whether to put the scarf away, while the knitters wait. y puts it away as valley.scarf, or valley-2.scarf and so on if that's taken, then quits and prints the name. n quits, and Esc goes back. Ctrl-C quits at once.

@@ -6,6 +6,7 @@
 must only panic explicitly
 
 import cli
+import cores
 import io
 import screen_io { ScreenIo }
 import sockets
@@ -41,9 +42,11 @@ Options is cli.Cli { name as "NAME", seed as "--seed N" }
 
 const stop_signals: List<SignalKind> = [:hup, :int, :quit, :term]
 
-// How long the program has to finish after one of those, and how much of it the terminal gets.
-const time_to_stop = 5s
+// After one of those, the disk and then the terminal get this long. The runtime ends the program at
+// `time_to_stop` whatever it's doing, so that has to leave room for both.
+const time_for_disk = 75s
 const time_for_terminal = 2s
+const time_to_stop = 100s
 
 // If a signal interrupts `work`, the program exits by that signal, however it then ends.
 fn until_stopped<R>(work: fn() -> R) -> R {
@@ -66,15 +69,31 @@ fn run_view(edit app: App, screen: Screen) -> ui.Ending {
   }
 }
 
-// Puts the scarf away once the view has ended, or says that it couldn't.
-fn see_to_scarf(app: App, ending: ui.Ending) {
-  // A terminal that closes may send more than one signal.
-  sockets.ignore_signals(stop_signals, () => tasks.uncanceled(forever, () => {
-    _ = porter.wait()
+// Has the porter make its last try, and returns false if the wait for that is interrupted.
+fn try_last_time(app: App, ending: ui.Ending) -> Bool {
+  // After q, the scarf has been put away already, or the user has said not to.
+  if ending is not :quit and porter.report().name is not none { porter.send(app.parcel()) }
+  porter.wait()
+}
 
-    // After q, the scarf has been put away already, or the user has said not to.
-    if ending != :quit and porter.report().name is not none { _ = porter.put_away(app.parcel()) }
+// Ends the program if the disk takes too long. The time is kept by another core, since a rename
+// that hangs blocks this one.
+fn try_in_time(app: App, ending: ui.Ending) {
+  tasks.uncanceled(time_for_disk, () => cores.each(2, core => {
+    if core == 0 or try_last_time(app, ending) { return }
+    Log.line("scarf: Not put away: the disk didn't finish in {time_for_disk.seconds()} seconds")
+    tasks.quit(1)
   }))
+}
+
+// Puts the scarf away once the view has ended, or says that it couldn't. There's no time limit
+// until the program is told to stop, or its terminal closes.
+fn see_to_scarf(app: App, ending: ui.Ending) {
+  is_stopping = tasks.is_canceled() or spool.has_closed()
+  if is_stopping or not until_stopped(() => try_last_time(app, ending)) {
+    // A terminal that closes may send more than one signal, and so may an impatient user.
+    sockets.ignore_signals(stop_signals, () => try_in_time(app, ending))
+  }
 
   if porter.report().problem is some(why) { Log.line("scarf: Not put away: {unquoted_line(why)}") }
 }

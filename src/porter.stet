@@ -1,5 +1,6 @@
-// Carries the scarf to its shelf in a task of its own, so that a slow disk doesn't hold up the
-// keys.
+// Carries the scarf to its shelf in a task of its own, so that a slow or hung disk doesn't hold up
+// the keys or a signal.
+import cores
 import tasks
 import ./parcel { Parcel }
 import ./shelf { Shelf }
@@ -11,7 +12,7 @@ pub data Report { name: Text? = none, problem: Text? = none }
 // Only the newest scarf waits, and one is written at a time, so an older can't overtake it.
 type Tray { waiting: List<u8>? = none, is_carrying: Bool = false, latest: Report = Report {} }
 
-shared port Porter = Tray { leave, pick_up, finish, is_idle, report }
+locked port Porter = Tray { leave, pick_up, finish, is_idle, report }
 default Porter = Tray {}
 
 fn Tray.leave(edit self, take packed: List<u8>) { @waiting = packed }
@@ -30,14 +31,24 @@ fn Tray.report(self) -> Report { @latest }
 // This is woken when there's a scarf to carry, and when there's a new report.
 pub const changed = tasks.Notify.new()
 
+// The porter's task can't edit what it captures, so it's handed the shelf through this.
+type Hands { place: Shelf? }
+
+locked port Handover = Hands { receive }
+
+fn Hands.receive(edit self) -> Shelf? { @place.take() }
+
 // Runs `work`, which can use the functions below.
-pub fn alongside<R>(take own: Shelf, work: fn() -> R) -> R {
-  var place = own
+pub fn alongside<R>(take place: Shelf, work: fn() -> R) -> R {
   Porter.finish(Report { name: place.name() })
-  tasks.cancel_when_with(edit place, work, (edit there) => carry_to(edit there))
+  with Handover = Hands { place } {
+    // The porter carries on until `work` has ended, which interrupts it.
+    tasks.cancel_when(work, () => cores.without_blocking(carry) catch cores.Interrupted(_) {})
+  }
 }
 
-fn carry_to(edit place: Shelf) {
+fn carry() {
+  var place = Handover.receive() else panic("there's only one porter")
   while changed.wait_for_item(() => Porter.pick_up()) is :ok(packed) {
     var problem: Text? = none
     place.put_away(packed) catch e { problem = "{e.reason}" }
@@ -54,7 +65,8 @@ pub fn send(saved: Parcel) {
   changed.wake_all()
 }
 
-// Waits until all that was sent has been tried. Returns false if a signal came first.
+// Waits until all that was sent has been tried. Returns false if a signal or a time limit came
+// first.
 pub fn wait() -> Bool { changed.wait_until(() => Porter.is_idle()) }
 
 // Returns true once the scarf is safely in its file, or false if it isn't.

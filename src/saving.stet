@@ -1,4 +1,5 @@
 // Saves instructions in the working folder.
+import cores
 import io
 import ./instructions
 import ./scarf { Scarf }
@@ -39,6 +40,12 @@ pub fn save(scarf: Scarf, stretch: Stretch) -> Text {
 fn save_if_free(name: Str, text: Str) -> Bool {
   claim if succeeds and result { io.save_new returned _ }
 
-  io.save_new("./{name}", text) catch io.Error { reason: :exists, .. } { return false }
+  // If the disk hangs, a signal still has to be noticed, for the scarf's sake.
+  cores.without_blocking(
+    () => io.save_new("./{name}", text)
+  ) catch io.Error { reason: :exists, .. } {
+    return false
+  }
+
   true
 }

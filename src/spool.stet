@@ -11,9 +11,20 @@ import terminal { Screen }
 // How long a frame waits for the one before it to be taken, before it's skipped.
 const patience = 500ms
 
-type Queue { unsent: List<u8> = [], has_skipped: Bool = false }
+type Queue { unsent: List<u8> = [], has_skipped: Bool = false, is_closed: Bool = false }
 
-shared port Spool = Queue { add, peek, remove, is_empty, skip, is_behind, catch_up }
+shared port Spool = Queue {
+  add,
+  peek,
+  remove,
+  is_empty,
+  skip,
+  is_behind,
+  catch_up,
+  close,
+  has_closed,
+}
+
 default Spool = Queue {}
 
 const changed = tasks.Notify.new()
@@ -39,6 +50,13 @@ fn Queue.is_behind(self) -> Bool { @has_skipped }
 
 // Returns true just once, when a terminal that missed frames is ready for another.
 fn Queue.catch_up(edit self) -> Bool { @unsent.is_empty() and replace(edit @has_skipped, false) }
+
+fn Queue.close(edit self) { @is_closed = true }
+
+fn Queue.has_closed(self) -> Bool { @is_closed }
+
+// Returns whether the keys have come to an end. That may be before SIGHUP, or without one.
+pub fn has_closed() -> Bool { Spool.has_closed() }
 
 // Sends what's drawn for as long as `work` runs. Some may be left, so call `flush` afterward.
 pub fn alongside<R>(work: fn() -> R) -> R {
@@ -68,7 +86,12 @@ pub SpooledScreen is ScreenIo {
   fn is_full_screen(self) -> Bool { ScreenIo.is_full_screen() }
   fn hold(self) { ScreenIo.hold() }
   fn release(self) { ScreenIo.release() }
-  fn read(self, max_bytes: Size) -> ScreenIo.read { ScreenIo.read(max_bytes) }
+
+  fn read(self, max_bytes: Size) -> ScreenIo.read {
+    input = ScreenIo.read(max_bytes)
+    if input is :closed { Spool.close() }
+    input
+  }
 
   fn write(self, text: Str) { Spool.add(text) }
 
