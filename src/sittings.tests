@@ -1,5 +1,7 @@
 // These tests run the real main as processes on a simulated machine, for more than one sitting.
+import io
 import sim
+import tasks
 import unix { SignalKind }
 import extra/tui
 import server/scenarios { DiskFault, HostProcess, read_file_bytes, start_command, write_file }
@@ -174,6 +176,10 @@ test "a disk that doesn't finish is given up on after a minute or more, and it s
 
 type Stop = signal(SignalKind) | closed_terminal
 
+fn each_stop() -> Stop {
+  each(:closed_terminal, :signal(:term), :signal(:hup), :signal(:int), :signal(:quit))
+}
+
 fn stop(program: HostProcess, how: Stop) {
   match how {
     :signal(kind) => program.signal(kind)
@@ -207,10 +213,7 @@ test "whatever the disk does, a program that's stopped puts its newest row away 
     program = winter_at_row_50()
     disk = each_disk()
     scenarios.set_disk_fault(disk, checks_next_run: false)
-    stop(
-      program,
-      each(Stop.closed_terminal, :signal(:term), :signal(:hup), :signal(:int), :signal(:quit)),
-    )
+    stop(program, each_stop())
 
     // The user may grow impatient.
     if each(false, true) {
@@ -389,6 +392,69 @@ test "a second program is refused at every step of putting the scarf away" with 
 
 // Putting a scarf away takes fewer file operations than this.
 const last_step = 60
+
+// Ends the program in one of all the ways that put the scarf away, or has it do so and go on.
+fn ask_to_put_away(program: HostProcess) {
+  match each("q", "\x03", "\x1a", "timer", "stop") {
+    "timer" => scenarios.wait(19800ms)
+    "stop" => stop(program, each_stop())
+    key => program.type_text(key)
+  }
+}
+
+// Has the file open for writing, as a second program does for a moment, and as any other might.
+fn keep_busy(time: Duration) {
+  scenarios.main_host().run_function(() => {
+    _file = io.open_to_write("winter.scarf", create: false)
+    _ = tasks.sleep(time)
+  })
+}
+
+test "a file that's busy for under 5 seconds never keeps the scarf from being put away"
+    with scenarios {
+  set_time_limit(120s)
+  on_machine(() => {
+    program = winter_at_row_50()
+    scenarios.set_disk_fault(each(:ok, :slow(2s)), optional: true)
+    ask_to_put_away(program)
+    keep_busy(each(300ms, 4999ms))
+    scenarios.wait(12s)
+    expect row_in("winter.scarf") == 50 and file_names() == ["winter.scarf"]
+    expect program.stderr() == "" and not program.terminal_output().contains("Not put away")
+  })
+}
+
+test "nor does one that becomes busy at any step" with scenarios {
+  set_time_limit(120s)
+  on_machine(() => {
+    program = winter_at_row_50()
+    step = each(1..=last_step)
+    program.signal(:term)
+    (exit_code, busy) = sim.pause_at_file_operation(
+      step,
+      1ms,
+      () => program.wait_for_exit(10s),
+      _ => keep_busy(4990ms),
+    )
+
+    if step == last_step { expect busy is none }
+    expect exit_code == 143 and program.stderr() == ""
+    expect row_in("winter.scarf") == 50 and file_names() == ["winter.scarf"]
+  })
+}
+
+test "a file that stays busy is reported" with scenarios {
+  on_machine(() => {
+    program = winter_at_row_50()
+    program.signal(:term)
+    keep_busy(7s)
+    expect program.exit_code() == 143 and program.stderr() == "scarf: Not put away: it's busy\n"
+    expect row_in("winter.scarf") == 40
+
+    // The fake disk keeps a removed file under a name that begins with NUL, in case of a power cut.
+    expect file_names().filter(name => not name.starts_with("\x00")) == ["winter.scarf"]
+  })
+}
 
 test "a file that arrives at any step of putting the scarf away is left alone" with scenarios {
   set_time_limit(120s)
