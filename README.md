@@ -56,7 +56,7 @@ To be repeated, a stretch has to **end as wide as it starts**, so that row 1 has
 
 **Without a name,** nothing is written unasked. q asks whether to put the scarf away, while the knitters wait. y puts it away as valley.scarf, or valley-2.scarf and so on if that's taken, then quits and prints the name. n quits, and Esc goes back. Ctrl-C quits at once.
 
-**If it can't be put away,** the file stays as it was and the knitting goes on. The screen says "Not put away" and why until a try succeeds, and a named scarf is tried again every 20 seconds. If it fails on q or y, the program stays open and asks: y tries again, n quits, and Esc goes back. On any other way out, it says so on standard error.
+**If it can't be put away,** the file stays as it was and the knitting goes on. A file that's only busy, as when a second program asks for it, is first tried for 5 seconds. The screen says "Not put away" and why until a try succeeds, and a named scarf is tried again every 20 seconds. If it fails on q or y, the program stays open and asks: y tries again, n quits, and Esc goes back. On any other way out, it says so on standard error.
 
 **If something else changes or replaces the file,** that file is left alone. The scarf goes on under the next free name, such as winter-2.scarf, which is shown, and printed on quitting. A deleted file is written again.
 

@@ -51,9 +51,31 @@ fn carry() {
   var place = Handover.receive() else panic("there's only one porter")
   while changed.wait_for_item(() => Porter.pick_up()) is :ok(packed) {
     var problem: Text? = none
-    place.put_away(packed) catch e { problem = "{e.reason}" }
+    put_away_when_free(edit place, packed) catch e { problem = "{e.reason}" }
     Porter.finish(Report { name: place.name(), problem })
     changed.wake_all()
+  }
+}
+
+// How long a busy file is waited for, and how often it's tried meanwhile.
+const busy_time = 5s
+const busy_pause = 250ms
+
+// A file is busy while anything has it open for writing, as a second program does until it's
+// refused.
+fn put_away_when_free(edit place: Shelf, packed: [u8]) {
+  claim if succeeds { Shelf.put_away(_, packed) returned _ }
+
+  var busy_since: MonotonicTime? = none
+  loop {
+    // A try may be slow, so the last one has to begin after the time is up.
+    is_last_try = busy_since is some(since) and Clock.monotonic() - since >= busy_time
+    return place.put_away(packed) catch e {
+      if e.reason is not :busy or is_last_try { fail e }
+      if busy_since is none { busy_since = Clock.monotonic() }
+      if tasks.sleep(busy_pause) is not :woke { fail e }
+      continue
+    }
   }
 }
 

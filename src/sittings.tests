@@ -49,6 +49,9 @@ fn file_names() -> List<Text> {
   scenarios.main_host().edit_disk(disk => disk.files.keys().sorted())
 }
 
+// The fake disk keeps a removed file that's still open, or not synced, under a name with a NUL.
+fn listed_names() -> List<Text> { file_names().filter(name => not name.starts_with("\x00")) }
+
 fn disk_changes() -> Int { scenarios.main_host().edit_disk(disk => disk.changes_tried) }
 
 fn set_room(bytes: Int) {
@@ -439,7 +442,7 @@ test "nor does one that becomes busy at any step" with scenarios {
 
     if step == last_step { expect busy is none }
     expect exit_code == 143 and program.stderr() == ""
-    expect row_in("winter.scarf") == 50 and file_names() == ["winter.scarf"]
+    expect row_in("winter.scarf") == 50 and listed_names() == ["winter.scarf"]
   })
 }
 
@@ -449,10 +452,7 @@ test "a file that stays busy is reported" with scenarios {
     program.signal(:term)
     keep_busy(7s)
     expect program.exit_code() == 143 and program.stderr() == "scarf: Not put away: it's busy\n"
-    expect row_in("winter.scarf") == 40
-
-    // The fake disk keeps a removed file under a name that begins with NUL, in case of a power cut.
-    expect file_names().filter(name => not name.starts_with("\x00")) == ["winter.scarf"]
+    expect row_in("winter.scarf") == 40 and listed_names() == ["winter.scarf"]
   })
 }
 
