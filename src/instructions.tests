@@ -1,5 +1,7 @@
 // Two readers knit from the text alone, and have to end up with the same fabric as the scarf. One
 // knows the abbreviations by heart. The other is a novice, who looks each one up in the text.
+import codec
+import sha256
 import ./habit { Habit, Move }
 import ./circle { Circle }
 import ./novice { Face, Lean, Needles, Shape }
@@ -278,4 +280,56 @@ test "a count adds to the first line, and adds a line before the bind-off" {
     == write(circle.scarf, 35, 50)
       .replace("rows 35 to 50\n", "rows 35 to 50, {times} times\n")
       .replace("Bind off", "{repeat}\nBind off")
+}
+
+fn scarf_of_1000_rows() -> Scarf {
+  var circle = village.gather(7)
+  for _ in 0..1000 { circle.knit_row() }
+  circle.scarf
+}
+
+test "a bobble in a WS row is purled, and each kind is explained only where it's used" {
+  scarf = scarf_of_1000_rows()
+  expect write(scarf, 53, 54).ends_with("""
+    and how many it leaves.
+
+      k     knit
+      p     purl
+      k2tog knit two together
+      MBp   bobble: purl, yarn over and purl into one stitch; turn; knit three; turn; purl three together; push it to the right side
+
+    Cast on 31 stitches.
+    Row 1 (RS): in red, k2tog; in gold, k27; in red, k2tog. [uses 31, leaves 29]
+    Row 2 (WS): in red, p2; {"in gold, MBp; in red, p3; ".repeat(6)}in gold, MBp; in red, p2. [uses 29, leaves 29]
+    Bind off 29 stitches.
+
+    """)
+  expect write(scarf, 1, 1000)
+      .lines()
+      .count(line => line.starts_with("Row ") and line.contains("MBp"))
+    == 34
+}
+
+test "a bobble in an RS row is knitted" {
+  scarf = scarf_of_1000_rows()
+  expect write(scarf, 54, 54) == """
+    The Endless Valley Scarf, rows 54 to 54
+
+    Yarn: red, gold
+    Knit flat, and turn after each row. RS is the right side, and WS the wrong side.
+    Carry an idle color loosely along the wrong side, or cut it and join it again.
+    Each row ends with how many stitches it uses, and how many it leaves.
+
+      k     knit
+      MB    bobble: knit, yarn over and knit into one stitch; turn; purl three; turn; knit three together; push it to the right side
+
+    Cast on 29 stitches.
+    Row 1 (RS): in red, k2; {"in gold, MB; in red, k3; ".repeat(6)}in gold, MB; in red, k2. [uses 29, leaves 29]
+    Bind off 29 stitches.
+
+    """
+
+  // All 34 rows with bobbles are RS rows here. This is the text from before there was an MBp.
+  expect codec.hex(sha256.sha256(write(scarf, 2, 1000)))
+    == "9737c6bb6fe755ee59f6a9d04f2df3d2151e61c822afc91a637e8c8dbaeae5b0"
 }
