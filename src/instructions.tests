@@ -123,12 +123,12 @@ fn shape(face: Face, through: [Int], lean: Lean = :upright) -> Shape {
 }
 
 // How each stitch has to come out in wool, if the first loop that it takes is at `at`. The join
-// beside a gap leans away from it, and a cable's strand runs over the top.
+// beside a gap leans away from it, a cable's strand runs over the top, and a bobble is smooth.
 fn in_wool(kind: Kind, at: Int) -> List<Shape> {
   match kind {
     :knit => [shape(:knit, [at])]
     :purl => [shape(:purl, [at])]
-    :bobble => [shape(:bobble, [at])]
+    :bobble => [shape(:bobble([:knit, :knit, :knit]), [at])]
     :make_two => [shape(:knit, [at]), shape(:knit, [at])]
     :make_three => [shape(:knit, [at]), shape(:hole, []), shape(:knit, [at])]
     :join_two => [shape(:knit, [at, at + 1], :right)]
@@ -242,6 +242,16 @@ test "every kind of stitch can be followed on both sides" {
   var circle = Circle.new(knitters, each(1, 2, 3, 10, 39, 40), 1)
   for _ in 0..2 { circle.knit_row() }
   expect_same_fabric(circle.scarf, 1, 2)
+}
+
+// This doesn't rely on `in_wool`.
+test "a row makes the same fabric from either side" (kinds: List<Kind>) {
+  stitches = ([each(Kind.all)] + kinds.first_items(12)).map(kind => Stitch { kind, dye: :red })
+  width = stitches.sum(made => made.kind.takes)
+  var scarf = Scarf.cast_on(width, :teal)
+  scarf.add(Row { stitches: List.filled(width, Stitch { kind: :knit, dye: :teal }) })
+  scarf.add(Row { stitches })
+  expect follow(write(scarf, 2, 2))[0] == follow(write(scarf, 1, 2))[1]
 }
 
 test "any stretch of the village's scarf can be followed" (start: u8, length: u8) {

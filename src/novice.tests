@@ -1,7 +1,8 @@
 // A novice knows no abbreviations. She does what the list at the top of the instructions says, word
 // for word, and nothing here comes from the code that wrote that list.
 
-pub type Face = knit | purl | hole | bobble
+// A bobble has short rows of its own, and each of those has a face.
+pub type Face = knit | purl | hole | bobble(rows: List<Face>)
 
 // Which way the topmost strand runs, where loops are joined or crossed.
 pub type Lean = upright | left | right
@@ -62,21 +63,28 @@ fn travel(from: Int, to: Int) -> Lean {
 
 // She's left with as many loops as the steps leave, and has to end up facing the way she began.
 fn Needles.make_bobble(edit self, steps: Str) {
-  var loops = 0, turns = 0, is_pushed = false
+  was_front = @is_front
+  var loops = 0, rows = List<Face>(), is_pushed = false
   for step in steps.split_text("; ") {
-    match step {
-      "knit, yarn over and knit into one stitch" if loops == 0 => loops = 3
-      "turn" => turns += 1
-      "purl three" if loops == 3 => {}
-      "knit three together" if loops == 3 => loops = 1
-      "push it to the right side" => is_pushed = true
+    match step.replace(",", "").words().list() {
+      [verb, "yarn", "over", "and", last, "into", "one", "stitch"] if loops == 0 and last == verb => {
+        rows.push(@face(verb))
+        loops = 3
+      }
+      ["turn"] => @is_front = not @is_front
+      [verb, "three"] if loops == 3 => rows.push(@face(verb))
+      [verb, "three", "together"] if loops == 3 => {
+        rows.push(@face(verb))
+        loops = 1
+      }
+      ["push", "it", "to", "the", "right", "side"] => is_pushed = true
       else => panic("she can't {step}")
     }
   }
 
-  expect turns % 2 == 0 and is_pushed
+  expect @is_front == was_front and is_pushed
   at = @next_loop()
-  for _ in 0..loops { @make(:bobble, [at]) }
+  for _ in 0..loops { @make(:bobble(rows), [at]) }
 }
 
 // Does what an abbreviation is said to mean. She gives up at a sentence that she doesn't know.
