@@ -34,6 +34,8 @@ A stretch is saved in the current folder, under a name such as `scarf-1-3.txt`. 
     Row 3 (RS): in teal, p12, RPC, p2, LPC, p12. [uses 30, leaves 30]
     Bind off 30 stitches.
 
+Each stitch is turned around for a WS row, so the fabric is the same wherever the stretch starts. A bobble is `MB` in an RS row, and `MBp` in a WS row.
+
 ## Repeating a stretch
 
 While you pick a stretch, `>` asks for it one more time and `<` one fewer, from 1 to 99. The count is 1 each time you press `s`, and stays as it is when you move or mark an end, or when a save fails. Above 1, the panel shows it, as in "20 times, 320 rows in all". The file is then named as in `scarf-35-50-x20.txt`, or `scarf-35-50-x20.2.txt` if that's taken. Its first line ends with the count, and this comes just before the bind-off:
@@ -84,7 +86,7 @@ To be repeated, a stretch has to **end as wide as it starts**, so that row 1 has
 
 ## What's only tested
 
-- **The instructions' words.** Two readers knit from the text, with its repeats, and compare the fabric. One knows the abbreviations. The other does just what the list of meanings says, and checks which loop goes through which, how each join leans and which strand of a cable is on top, and that a bobble ends as one stitch. Nobody has yet knitted the instructions in wool.
+- **The instructions' words.** Two readers knit from the text, with its repeats, and compare the fabric. One knows the abbreviations. The other does just what the list of meanings says, and checks which loop goes through which, how each join leans and which strand of a cable is on top, and that a bobble ends as one stitch with its knit face in front. Any row has to give the same fabric from either side. Nobody has yet knitted the instructions in wool.
 - **Saving** on a disk that fails or loses power, and several saves at once.
 - **Putting a scarf away:** when it happens, the names, the question on q, the refusals, and that the scarf goes on as if it had never stopped. At each step of a write, tests fail the disk, cut the power, start a second program and write over the file. The built program takes up 150,000 rows, and puts them away while keys are pressed.
 - **The screen,** which is read back cell by cell for its stitches, its colors and the marks beside a stretch, and the words that habits are shown in. Every stitch is checked to be visible with 16, 256 or all colors, and the help's key to match the scarf.

@@ -21,6 +21,7 @@ table Term | short: Str | meaning: Str {
   ssk      | "ssk"      | "slip two knitwise one at a time, put them back, and knit them together through the back"
   ssp      | "ssp"      | "slip two knitwise one at a time, put them back, and purl them together through the back"
   mb       | "MB"       | "bobble: knit, yarn over and knit into one stitch; turn; purl three; turn; knit three together; push it to the right side"
+  mbp      | "MBp"      | "bobble: purl, yarn over and purl into one stitch; turn; knit three; turn; purl three together; push it to the right side"
   lpc      | "LPC"      | "hold one on a cable needle in front, p1, then knit the held one"
   rpc      | "RPC"      | "hold one on a cable needle behind, k1, then purl the held one"
   rc       | "RC"       | "hold one on a cable needle behind, k1, then knit the held one"
@@ -34,7 +35,8 @@ table terms(kind: Kind, side: Side) -> List<Term> {
   :knit        | :back  => [:p]
   :purl        | :front => [:p]
   :purl        | :back  => [:k]
-  :bobble      | _      => [:mb]
+  :bobble      | :front => [:mb]
+  :bobble      | :back  => [:mbp]
   :make_two    | :front => [:kfb]
   :make_two    | :back  => [:pfb]
   :make_three  | :front => [:kyok]

@@ -16,7 +16,7 @@ fn meaning_of(word: Str, is_front: Bool) -> (Int, List<Look>) {
     ("k", true) | ("p", false) => (1, [:knit])
     ("p", true) | ("k", false) => (1, [:purl])
     ("yo", _) => (0, [:gap])
-    ("MB", _) => (1, [:bobble])
+    ("MB", true) | ("MBp", false) => (1, [:bobble])
     ("kfb", true) => (1, [:right, :left])
     ("pfb", false) => (1, [:left, :right])
     ("kyok", true) => (1, [:right, :gap, :left])
@@ -223,6 +223,7 @@ test "a sampler of every stitch is written out in full" {
       ssk   slip two knitwise one at a time, put them back, and knit them together through the back
       ssp   slip two knitwise one at a time, put them back, and purl them together through the back
       MB    bobble: knit, yarn over and knit into one stitch; turn; purl three; turn; knit three together; push it to the right side
+      MBp   bobble: purl, yarn over and purl into one stitch; turn; knit three; turn; purl three together; push it to the right side
       LPC   hold one on a cable needle in front, p1, then knit the held one
       RPC   hold one on a cable needle behind, k1, then purl the held one
       RC    hold one on a cable needle behind, k1, then knit the held one
@@ -230,7 +231,7 @@ test "a sampler of every stitch is written out in full" {
 
     Cast on 20 stitches.
     Row 1 (RS): in blue, RC, RPC, LPC, yo, ssk, k2tog, yo, k3tog, k2tog, kyok, kfb, MB, p1, k1. [uses 20, leaves 20]
-    Row 2 (WS): in cream, p1, k1, MB, pfb, pyop, p2tog, p3tog, yo, p2tog, ssp, yo, LPC, RPC, RCp. [uses 20, leaves 20]
+    Row 2 (WS): in cream, p1, k1, MBp, pfb, pyop, p2tog, p3tog, yo, p2tog, ssp, yo, LPC, RPC, RCp. [uses 20, leaves 20]
     Bind off 20 stitches.
 
     """

@@ -67,7 +67,8 @@ fn Needles.make_bobble(edit self, steps: Str) {
   var loops = 0, rows = List<Face>(), is_pushed = false
   for step in steps.split_text("; ") {
     match step.replace(",", "").words().list() {
-      [verb, "yarn", "over", "and", last, "into", "one", "stitch"] if loops == 0 and last == verb => {
+      [verb, "yarn", "over", "and", last, "into", "one", "stitch"]
+          if loops == 0 and last == verb => {
         rows.push(@face(verb))
         loops = 3
       }

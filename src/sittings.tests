@@ -659,7 +659,7 @@ test "the count stops at 99 and at 1, where it leaves no trace" with scenarios {
     expect not screen(program).contains("in all")
     press(program, "\r", "Saved as scarf-55-58.txt")
 
-    // This is what the program wrote before it had counts.
+    // Nothing here mentions a count.
     expect text_of("scarf-55-58.txt") == """
       The Endless Valley Scarf, rows 55 to 58
 
@@ -670,13 +670,13 @@ test "the count stops at 99 and at 1, where it leaves no trace" with scenarios {
 
         k     knit
         p     purl
-        MB    bobble: knit, yarn over and knit into one stitch; turn; purl three; turn; knit three together; push it to the right side
+        MBp   bobble: purl, yarn over and purl into one stitch; turn; knit three; turn; purl three together; push it to the right side
 
       Cast on 29 stitches.
       Row 1 (RS): in gold, k29. [uses 29, leaves 29]
       Row 2 (WS): in red, p29. [uses 29, leaves 29]
       Row 3 (RS): in gold, k29. [uses 29, leaves 29]
-      Row 4 (WS): in red, p2; in gold, MB; in red, p3; in gold, MB; in red, p3; in gold, MB; in red, p3; in gold, MB; in red, p3; in gold, MB; in red, p3; in gold, MB; in red, p3; in gold, MB; in red, p2. [uses 29, leaves 29]
+      Row 4 (WS): in red, p2; in gold, MBp; in red, p3; in gold, MBp; in red, p3; in gold, MBp; in red, p3; in gold, MBp; in red, p3; in gold, MBp; in red, p3; in gold, MBp; in red, p3; in gold, MBp; in red, p2. [uses 29, leaves 29]
       Bind off 29 stitches.
 
       """
