@@ -189,6 +189,46 @@ test "a turn can be made longer, or as short as one row" {
   expect player.press("<".repeat(30)).contains("Ada, 1 row a turn")
 }
 
+const too_short = "her turn is too short"
+
+fn Player.rows_with_bobbles(self) -> List<Int> {
+  rows = @app.circle.scarf.rows
+  List
+    .filled_by(rows.size, row => row)
+    .filter(row => rows[row].stitches.any(made => made.kind is :bobble))
+}
+
+test "a habit for every 8th row says that her turn is too short, until it has 8 rows" {
+  var player = Player.new()
+  expect not player.press(" l" + up + "\rka" + down.repeat(6)).contains(too_short)
+  page = player.press(right.repeat(3))
+  expect page.contains("< every 8th row >") and page.contains(too_short)
+  expect player.press("\r").contains(too_short)
+  expect player.press(">>>").contains("7 rows a turn") and player.screen().contains(too_short)
+  expect not player.press(">").contains(too_short)
+
+  _ = player.press(".".repeat(16))
+  expect player.rows_with_bobbles() == [8, 16]
+}
+
+test "just the habits that her turn is too short for say so" {
+  var player = Player.new()
+  for _ in 0..4 { expect not player.press(right).contains(too_short) }
+  page = player.press("<".repeat(17))
+  expect page.contains("Ada, 3 rows a turn") and page.count(too_short) == 2
+  for (habit, next) in [("2 make two", "3 cross a pair"), ("3 cross a pair", "4 cross right")] {
+    expect (page.cut_text(habit).1 else "").cut_text(next).0.count(too_short) == 1
+  }
+
+  expect not player.press(">").contains(too_short)
+}
+
+test "the help explains that rows are counted within a turn" {
+  var player = Player.new()
+  page = player.press("?" + page_down.repeat(3))
+  expect page.contains("counted within her turn") and page.contains(too_short)
+}
+
 test "a knitter keeps the scarf until she's asked again" {
   var player = Player.new()
   expect player.press(left + "k" + ".".repeat(16)).contains("Dot, 8 rows a turn, kept")
