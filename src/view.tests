@@ -4,7 +4,7 @@ import system { FakeDisk, FakeLog }
 import extra/tui { Frame }
 import ./cells { cells_of, dye_of, dyes_marked, loops_on }
 import ./editor { Field }
-import ./habit { Habit, Move }
+import ./habit { Habit, Move, Rhythm }
 import ./instructions
 import ./model { Key, Model, Ways }
 import ./shelf { Shelf }
@@ -221,6 +221,20 @@ test "just the habits that her turn is too short for say so" {
   }
 
   expect not player.press(">").contains(too_short)
+}
+
+test "a habit says that her turn is too short just when none of her rows follows it" {
+  set_time_limit(120s)
+  var player = Player.new()
+  turn = each(1..=9)
+  _ = player.press(" l" + up + "\r<<<" + ">".repeat(turn - 1) + "ka" + down.repeat(6))
+  in_editor = player.press(right.repeat(each(0..Rhythm.all.size)))
+  in_list = player.press("\r")
+  expect player.app.knitter().turn == turn
+
+  _ = player.press(".".repeat(20))
+  is_unused = player.rows_with_bobbles().is_empty()
+  expect in_editor.contains(too_short) == is_unused and in_list.contains(too_short) == is_unused
 }
 
 test "the help explains that rows are counted within a turn" {
