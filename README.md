@@ -26,6 +26,8 @@ It needs a UTF-8 terminal of 80 by 24 or more, and looks best in true color. Wit
 
 To try something, press `l`, choose "Ladders and ropes", press Enter and then `k`. Then edit its second habit, and see what else could follow a gap.
 
+A habit's rows are counted within its knitter's turn, from 1 each time, even if she keeps the scarf. So "every 8th row" needs a turn of at least 8 rows, "every 4th row" one of 4, and "on even rows" one of 2. Otherwise the list of habits and the editor say "her turn is too short", and `>` in the list lengthens it.
+
 A stretch is saved in the current folder, under a name such as `scarf-1-3.txt`. After the yarns and abbreviations, it reads like this:
 
     Cast on 29 stitches.
@@ -67,6 +69,7 @@ To be repeated, a stretch has to **end as wide as it starts**, so that row 1 has
 ## What's proved
 
 - Each stitch is chosen by the first of its knitter's habits that matches, or is a plain knit if none does. That includes what each condition matches, and that a habit sees the loops of the newest row, in order and in their own colors. Which loops each kind of stitch takes and leaves is only tested.
+- A turn counts as too short for a habit just when none of its rows is one that the habit asks for. Showing that is only tested.
 - Every row uses exactly the stitches that the row before it left.
 - Whatever the habits, knitting a row comes to an end and adds one row, and the scarf stays from 1 to 40 stitches wide. That the timer keeps asking for rows is only tested.
 - When a knitter has done her turn, the scarf goes to her neighbor, unless she's keeping it or a habit of hers is being edited. Only the selected knitter can be asked to keep it, and that request never passes to another. Making a row's stitches changes nobody's habits or length of turn. That those change only when you ask is only tested.

@@ -81,6 +81,18 @@ fn Rhythm.includes(self, beat: Beat) -> Bool {
   }
 }
 
+// Returns whether a turn of this many rows has one that the rhythm includes.
+pub fn Rhythm.fits_in(self, turn: Size) -> Bool {
+  claim result == any row in 1..=turn { is_on_beat(self, Beat { row, is_last: row == turn }) }
+
+  turn >= match self {
+    :always | :first_row | :last_row | :odd_rows => 1
+    :even_rows => 2
+    :every_4th => 4
+    :every_8th => 8
+  }
+}
+
 fn Span.includes(self, width: Size) -> Bool {
   match self {
     :any_width => true

@@ -1,4 +1,5 @@
-// The page that lists every key, and says how to read the scarf, put it away and repeat a stretch.
+// The page that lists every key, and says how to read the scarf, put it away, repeat a stretch and
+// count a habit's rows.
 import colors { ColorSupport }
 import extra/term_ui as ui
 import extra/tui { Frame, Style }
@@ -39,6 +40,11 @@ const repeating =
     + "scarf-35-50-x20.txt. To be repeated, a stretch has to end as wide as it starts, and have an "
     + "even number of rows."
 
+const counting_rows =
+  "A habit's rows are counted within her turn, from 1 each time, even if she keeps the scarf. So "
+    + "\"every 8th row\" needs a turn of 8 rows or more. If the habit says \"her turn is too short\", "
+    + "lengthen it with >."
+
 const legend_columns = 4
 const legend_width = 18
 
@@ -61,6 +67,7 @@ fn show_topics(zoom: Zoom, support: ColorSupport) {
   ui.canvas(height: :fixed(2), (edit frame) => draw_legend(edit frame, zoom, support))
   for paragraph in putting_away { ui.text(paragraph) }
   ui.text(repeating)
+  ui.text(counting_rows)
 }
 
 fn draw_legend(edit frame: Frame, zoom: Zoom, support: ColorSupport) {

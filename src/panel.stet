@@ -2,7 +2,7 @@
 import extra/term_ui as ui
 import extra/tui { Run, Style }
 import ./app { App }
-import ./circle { Circle }
+import ./circle { Circle, Turn }
 import ./editor { Field }
 import ./habit { Habit }
 import ./lesson { Lesson }
@@ -58,7 +58,7 @@ fn show_knitter(edit app: App) {
     )
     match app.mode {
       :tending => show_habits(edit app)
-      :editing(field) => show_editor(app.knitter().habits[app.cursor], field)
+      :editing(field) => show_editor(app.knitter().habits[app.cursor], field, app.knitter().turn)
       :learning(selected) => show_lessons(selected)
       :picking(_) | :reading_help => {}
     }
@@ -83,13 +83,20 @@ fn show_habits(edit app: App) {
 
   selected = ui.list("habits {app.seat}", habits.size, app.cursor, at => ui.row(gap: 1, () => {
     ui.label("{at + 1}", width: :fit)
-    ui.styled_text(sentence(habits[at]), width: :fill)
+    ui.column(width: :fill, () => {
+      ui.styled_text(sentence(habits[at]))
+      if not habits[at].rhythm.fits_in(app.knitter().turn) { warn_of_short_turn() }
+    })
   }))
 
   app.select_habit(selected)
 }
 
-fn show_editor(habit: Habit, selected: Field) {
+fn warn_of_short_turn() {
+  ui.label("her turn is too short", style: Style { color: :yellow })
+}
+
+fn show_editor(habit: Habit, selected: Field, turn: Turn) {
   ui.separator()
   for field in Field.all {
     value = field.value(habit)
@@ -100,7 +107,8 @@ fn show_editor(habit: Habit, selected: Field) {
     }
   }
 
-  ui.separator()
+  // A long sentence leaves no line to spare.
+  if habit.rhythm.fits_in(turn) { ui.separator() } else { warn_of_short_turn() }
   ui.styled_text(sentence(habit))
 }
 
