@@ -85,12 +85,17 @@ fn Rhythm.includes(self, beat: Beat) -> Bool {
 pub fn Rhythm.fits_in(self, turn: Size) -> Bool {
   claim result == any row in 1..=turn { is_on_beat(self, Beat { row, is_last: row == turn }) }
 
-  turn >= match self {
+  shortest = match self {
     :always | :first_row | :last_row | :odd_rows => 1
     :even_rows => 2
     :every_4th => 4
     :every_8th => 8
   }
+
+  // This is the row that it includes, if there's one.
+  spec found = if self is :last_row { turn } else { shortest }
+  prove if turn >= shortest { is_on_beat(self, Beat { row: found, is_last: found == turn }) }
+  turn >= shortest
 }
 
 fn Span.includes(self, width: Size) -> Bool {
