@@ -54,9 +54,9 @@ To be repeated, a stretch has to **end as wide as it starts**, so that row 1 has
 
 **When.** A named scarf is put away on q, on Ctrl-C, when the terminal closes or the program is told to stop, and within 30 seconds of any change, even while paused. An unchanged scarf isn't written again. After a kill or a power cut, the file holds the scarf as it was last put away.
 
-**If the disk is slow,** q and Ctrl-C wait for as long as it takes. When the program is told to stop, or its terminal closes, it ends as soon as the scarf is put away, and gives the disk up to 75 seconds for that. After that it says "Not put away" on standard error, and ends. The file is whole either way.
+**If the disk is slow,** q and Ctrl-C wait for as long as it takes. When the program is told to stop, or its terminal closes, it ends as soon as the scarf is put away, and gives the disk up to 75 seconds for that. After that it says "Not put away" on standard error, and ends. The file is whole either way. There's one gap: if the disk was already hung in the middle of renaming a file, the program can't notice the signal, and is ended after 100 seconds with "the grace period after a signal ran out".
 
-**If the terminal is frozen,** the knitting goes on, keys still work, and the scarf is put away as usual. q and Ctrl-C then wait for the terminal before they exit. After a signal such as SIGTERM, it only gets a few seconds.
+**If the terminal is frozen,** the knitting goes on, keys still work, and the scarf is put away as usual. q and Ctrl-C then wait for the terminal before they exit. A signal such as SIGTERM still ends the program, usually a few seconds after the scarf is put away, and always within two minutes.
 
 **Without a name,** nothing is written unasked. q asks whether to put the scarf away, while the knitters wait. y puts it away as valley.scarf, or valley-2.scarf and so on if that's taken, then quits and prints the name. n quits, and Esc goes back. Ctrl-C quits at once.
 
@@ -85,13 +85,14 @@ To be repeated, a stretch has to **end as wide as it starts**, so that row 1 has
 - A scarf that's taken up keeps the rules about widths, stitch counts, yarn and sheep. Those are checked each time that one is read.
 - Taking up a scarf writes nothing, whether or not it's refused. That casting one on never replaces a file is only partly proved: it never moves another file over one, but no claim rules out writing over one.
 - A scarf is put away by writing a whole new file. That replaces the old one only after a check that it's the scarf's own, and the write succeeds only once it's safely on the disk. The check itself is only tested. So is that your latest scarf is the one that's written, that this happens before the program ends, and that you're told if it fails.
-- No index, sum or assumption in the program's own code can crash it, short of a count that passes 2^56. That leaves out Stet's libraries, such as those for the terminal and files, and running out of memory.
+- No index, sum or assumption in the program's own code can crash it, short of a count that passes 2^56, and apart from two assumptions that are checked as it runs: that just one task writes the scarf, and just one writes to the terminal. That leaves out Stet's libraries, such as those for the terminal and files, and running out of memory.
 
 ## What's only tested
 
 - **The instructions' words.** Two readers knit from the text, with its repeats, and compare the fabric. One knows the abbreviations. The other does just what the list of meanings says, and checks which loop goes through which, how each join leans and which strand of a cable is on top, and that a bobble ends as one stitch with its knit face in front. Any row has to give the same fabric from either side. Nobody has yet knitted the instructions in wool.
 - **Saving** on a disk that fails or loses power, and several saves at once.
 - **Putting a scarf away:** when it happens, the names, the question on q, the refusals, and that the scarf goes on as if it had never stopped. At each step of a write, tests fail the disk, cut the power, start a second program and write over the file. The built program takes up 150,000 rows, and puts them away while keys are pressed.
+- **The ways out.** Signals, a closed terminal, q and Ctrl-C are tried on disks that are slow, hung, full, failing or busy, and with the built program on terminals that are frozen. The newest row has to be put away, or standard error has to say why not.
 - **The screen,** which is read back cell by cell for its stitches, its colors and the marks beside a stretch, and the words that habits are shown in. Every stitch is checked to be visible with 16, 256 or all colors, and the help's key to match the scarf.
 - **The keys.** Those for habits, lessons, turns, undo and pausing are compared with a plain model, and the rest have examples.
 - **The lessons,** and the patterns that they make.

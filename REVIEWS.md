@@ -1,5 +1,7 @@
 # Reviews
 
+The bugs below have since been fixed, and the owner has decided the other points. README.md and NOTES.md say what holds today.
+
 ## 2027-01-06, at eb5db4c
 
 ### Bug: a named scarf isn't put away if the program is stopped while its terminal is frozen

@@ -94,7 +94,10 @@ pub fn Rhythm.fits_in(self, turn: Size) -> Bool {
 
   // This is the row that it includes, if there's one.
   spec found = if self is :last_row { turn } else { shortest }
-  prove if turn >= shortest { is_on_beat(self, Beat { row: found, is_last: found == turn }) }
+  prove if turn >= shortest {
+    is_on_beat(self, Beat { row: found, is_last: found == turn })
+  }
+
   turn >= shortest
 }
 

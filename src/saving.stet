@@ -41,9 +41,9 @@ fn save_if_free(name: Str, text: Str) -> Bool {
   claim if succeeds and result { io.save_new returned _ }
 
   // If the disk hangs, a signal still has to be noticed, for the scarf's sake.
-  cores.without_blocking(
-    () => io.save_new("./{name}", text)
-  ) catch io.Error { reason: :exists, .. } {
+  {
+    cores.without_blocking(() => io.save_new("./{name}", text))
+  } catch io.Error { reason: :exists, .. } {
     return false
   }
 
