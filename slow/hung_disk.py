@@ -3,6 +3,7 @@
 import os
 import sys
 import time
+from signal import SIGTERM
 
 sys.path.insert(0, os.path.join(os.path.dirname(os.path.abspath(__file__)), "../test"))
 from sitting import check_all, delaying, skip_without_strace, wait_until, winter_at_row_50
@@ -18,7 +19,7 @@ def gives_up(calls, first_keys):
         wait_until(sitting.stderr, 60)
 
         # strace holds on to the dying program until the delay is over, and may mention that.
-        assert sitting.program.wait(140) == -15
+        sitting.expect_end_by(SIGTERM, 140)
         said = [line for line in sitting.stderr().splitlines() if not line.startswith("strace:")]
         assert said == ["scarf: Not put away: the disk didn't finish in 75 seconds"], said
         assert sitting.saved_row() in [40, 50]

@@ -53,7 +53,7 @@ def stop(freeze, signal, first_keys=b""):
         time.sleep(0.3)
         sitting.program.send_signal(signal)
         wait_until(lambda: sitting.saved_row() == row, 10)
-        assert sitting.program.wait(20) == -signal
+        sitting.expect_end_by(signal, 20)
         assert sitting.stderr() == ""
 
 
@@ -71,7 +71,7 @@ def close(freeze):
     with winter_at_row_50() as sitting:
         row = freeze(sitting)
         os.close(sitting.keyboard)
-        assert sitting.program.wait(10) == -SIGHUP
+        sitting.expect_end_by(SIGHUP, 10)
         assert sitting.saved_row() == row and sitting.stderr() == ""
 
 
@@ -81,7 +81,7 @@ def stop_when_it_cant_be_put_away(freeze):
         os.rmdir(sitting.folder)
         freeze(sitting)
         sitting.program.send_signal(SIGTERM)
-        assert sitting.program.wait(20) == -SIGTERM
+        sitting.expect_end_by(SIGTERM, 20)
         assert sitting.stderr() == "scarf: Not put away: no such file or folder\n"
 
 

@@ -14,6 +14,7 @@ import threading
 import time
 import traceback
 from concurrent.futures import ThreadPoolExecutor
+from signal import SIGQUIT
 
 
 class Sitting:
@@ -23,7 +24,7 @@ class Sitting:
     """
 
     def __init__(self, name, lines=24, columns=80, folder=".", errors=None, under=[]):
-        self.folder, self.errors = folder, errors
+        self.folder, self.errors, self.is_traced = folder, errors, bool(under)
         self.keyboard, terminal = pty.openpty()
         self.device = os.ttyname(terminal)
         fcntl.ioctl(terminal, termios.TIOCSWINSZ, struct.pack("4H", lines, columns, 0, 0))
@@ -74,6 +75,15 @@ class Sitting:
             pass  # On Linux, this is how a read says that the program has closed the terminal.
         assert self.program.wait() == code, self.program.returncode
         return printed
+
+    def expect_end_by(self, signal, seconds):
+        """Stet's runtime ends by sending itself the signal. Under strace, or for SIGQUIT, that isn't
+        fatal at once, and on a busy machine another of its threads may take the signal first. It
+        then exits with the code that a shell gives for that signal.
+        """
+        code = self.program.wait(seconds)
+        may_be_taken = self.is_traced or signal == SIGQUIT
+        assert code == -signal or may_be_taken and code == 128 + signal, code
 
     def set_frozen(self, is_frozen):
         terminal = os.open(self.device, os.O_RDWR | os.O_NOCTTY)

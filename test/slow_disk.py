@@ -19,7 +19,7 @@ def close(sitting):
 def keeps_rows(stop, seconds):
     with winter_at_row_50(delaying("fsync,fdatasync", seconds)) as sitting:
         signal = stop(sitting)
-        assert sitting.program.wait(20) == -signal
+        sitting.expect_end_by(signal, 20)
         assert sitting.stderr() == "", sitting.stderr()
         assert os.listdir(sitting.folder) == ["winter.scarf"] and sitting.saved_row() == 50
 
