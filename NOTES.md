@@ -13,7 +13,7 @@ None.
 7. Saving instructions never overwrites a file. The only file that's ever replaced is a scarf's own, by that same scarf.
 8. A scarf that's taken up goes on exactly as if it had never been put away. Undo aside, the same keys give the same rows in the same colors.
 9. No crash, failed write or second program loses or changes a row that's been put away.
-10. However a named scarf's program ends, short of a kill or a power cut, its newest row is put away or I'm told that it isn't.
+10. However a named scarf's program ends, short of a kill or a power cut, its newest row is put away or I'm told that it isn't. The one exception is a disk that's already hung in a rename when a signal comes.
 11. A row's instructions make the same fabric from either side.
 
 ## Other rules
