@@ -1,6 +1,8 @@
 // These tests run the real main as processes on a simulated machine, for more than one sitting.
+import file_details
 import io
 import sim
+import system
 import tasks
 import unix { SignalKind }
 import extra/tui
@@ -726,5 +728,153 @@ test "the picking screen fits 80 by 24 with a name, a count and a warning" with 
     ] {
       expect screen(program).contains(shown)
     }
+  })
+}
+
+test "the panel says why a stretch can't be repeated, until an end is moved to where it can"
+    with scenarios {
+  on_machine(() => {
+    (up, down, end) = ("\x1b[A", "\x1b[B", "\x1b[F")
+    program = sit_down("--seed 7")
+    knit(program, 0, 7)
+    press(program, "s>{end}", "2 times, 14 rows in all")
+    expect panel_words(program).contains("Can't repeat rows that start 29 wide and end 30 wide.")
+    press(program, "{up}{up}", "2 times, 10 rows in all")
+    expect panel_words(program).contains("Can't repeat an odd number of rows.")
+    press(program, down, "2 times, 12 rows in all")
+    expect not screen(program).contains("Can't")
+    press(program, "\r", "Saved as scarf-2-7-x2.txt")
+    expect file_names() == ["scarf-2-7-x2.txt"]
+  })
+}
+
+// Returns what's between the panel's borders, as one line.
+fn panel_words(program: HostProcess) -> Text {
+  shown = screen(program)
+  inside = shown.lines().map(line => line.cut_text("│").1 else "").join(" ")
+  inside.replace("│", " ").words().list().join(" ")
+}
+
+// Returns a program whose file still holds row 40.
+fn winter_at_row_45() -> HostProcess {
+  leave(sit_down("winter --seed 7"), ".".repeat(40) + "q")
+  program = sit_down("winter", 40)
+  knit(program, 40, 45)
+  program
+}
+
+test "if a try succeeds while q's question is open, it asks only whether to quit" with scenarios {
+  on_machine(() => {
+    program = winter_at_row_45()
+    set_room(0)
+    press(program, "q", "Try again?")
+    set_room(1 << 20)
+    scenarios.wait(30s)
+    expect screen(program).contains("The scarf has been put away now. Quit?")
+    expect screen(program).contains("y quit  Esc back")
+    expect not screen(program).contains("Not put away") and row_in("winter.scarf") == 45
+    leave(program, "y")
+  })
+}
+
+test "the next free name adds a number to a name that ends in one" with scenarios {
+  on_machine(() => {
+    program = sit_down("winter-2")
+    knit(program, 0, 10)
+    write_file("winter-2.scarf", "my notes")
+    leave(program)
+    expect program.stdout().contains("The scarf is in winter-2-2.scarf")
+    leave(sit_down("winter-2-2", 10))
+    expect bytes_of("winter-2.scarf") == "my notes"
+  })
+}
+
+test "a file that's touched or given another mode is still the scarf's, and keeps that mode"
+    with scenarios {
+  on_machine(() => {
+    program = winter_at_row_45()
+    scenarios.main_host().run_function(() => {
+      later = system.FileTime.of(Clock.now() + 1h)
+      file_details.set_times("winter.scarf", later, later)
+      file_details.chmod("winter.scarf", 0o600)
+    })
+
+    leave(program)
+    expect file_names() == ["winter.scarf"] and row_in("winter.scarf") == 45
+    scenarios.main_host().run_function(() => {
+      expect file_details.metadata("winter.scarf", follow: false)?.mode == 0o600
+    })
+  })
+}
+
+test "a file that's replaced by an exact copy of itself is no longer the scarf's" with scenarios {
+  on_machine(() => {
+    program = winter_at_row_45()
+    scenarios.main_host().run_function(() => io.save("winter.scarf", io.read("winter.scarf")))
+    leave(program)
+    expect program.stdout().contains("The scarf is in winter-2.scarf")
+    expect row_in("winter-2.scarf") == 45 and row_in("winter.scarf") == 40
+  })
+}
+
+// Resizes the terminal, and returns what it then shows.
+fn resize(program: HostProcess, columns: Int, lines: Int) -> tui.Frame {
+  drawn = program.terminal_output().size
+  program.resize(columns, lines)
+  scenarios.wait(100ms)
+  var pane = tui.Pane.new(columns, lines, 0)
+  _ = pane.push(program.terminal_output().bytes[drawn..])
+  pane.frame(0)
+}
+
+test "the screen is drawn afresh when the terminal is resized" with scenarios {
+  on_machine(() => {
+    leave(sit_down("winter --seed 7"), ".".repeat(40) + "q")
+    program = sit_down("winter", 40)
+    at_first = screen(program)
+    wide = resize(program, 120, 30).text()
+    expect wide.lines()[28].starts_with("Row 40, 35 wide, paused")
+    expect wide.lines()[3].words().has(`\/`.repeat(35))
+    expect resize(program, 80, 24).text() == at_first
+  })
+}
+
+test "after Ctrl-Z, the screen comes back by itself and the knitting goes on" with scenarios {
+  on_machine(() => {
+    program = winter_at_row_45()
+    before = screen(program)
+    press(program, "\x1a", "")
+    expect screen(program).is_blank() and row_in("winter.scarf") == 45
+
+    program.signal(:cont)
+    scenarios.wait(100ms)
+    expect screen(program) == before
+    leave(program, ".q")
+    expect row_in("winter.scarf") == 46
+  })
+}
+
+// An earlier build wrote this, for `winter --seed 7` at row 40. Scarves that people have put away
+// are like it, so never make it afresh.
+const winter_40: [u8] = embed "winter-40.scarf"
+
+test "the same keys give the very file that an earlier build wrote" with scenarios {
+  on_machine(() => {
+    leave(sit_down("winter --seed 7"), " " + ".".repeat(40) + "q")
+    expect bytes_of("winter.scarf") == winter_40 and winter_40.size == 2628
+  })
+}
+
+test "an earlier build's file goes on like a scarf that was never put away" with scenarios {
+  on_machine(() => {
+    write_file("winter.scarf", winter_40)
+    program = sit_down("winter", 40)
+    knit(program, 40, 60)
+    press(program, "s]\r", "Saved as scarf-1-60.txt")
+
+    unbroken = sit_down("--seed 7")
+    knit(unbroken, 0, 60)
+    press(unbroken, "s]\r", "Saved as scarf-1-60.2.txt")
+    expect bytes_of("scarf-1-60.txt") == bytes_of("scarf-1-60.2.txt")
   })
 }
