@@ -5,9 +5,8 @@ import tasks
 import ./parcel { Parcel }
 import ./shelf { Shelf }
 
-// What the scarf is called, if it has a file, and why the last try to put it away failed, if it
-// did.
-pub data Report { name: Text? = none, problem: Text? = none }
+// How things stood after the last try.
+data Report { name: Text? = none, problem: Text? = none }
 
 // Only the newest scarf waits, and one is written at a time, so an older can't overtake it.
 type Tray { waiting: List<u8>? = none, is_carrying: Bool = false, latest: Report = Report {} }
@@ -50,9 +49,9 @@ pub fn alongside<R>(take place: Shelf, work: fn() -> R) -> R {
 fn carry() {
   var place = Handover.receive() else panic("there's only one porter")
   while changed.wait_for_item(() => Porter.pick_up()) is :ok(packed) {
-    var problem: Text? = none
-    put_away_when_free(edit place, packed) catch e { problem = "{e.reason}" }
-    Porter.finish(Report { name: place.name(), problem })
+    var failure: Text? = none
+    put_away_when_free(edit place, packed) catch e { failure = "{e.reason}" }
+    Porter.finish(Report { name: place.name(), problem: failure })
     changed.wake_all()
   }
 }
@@ -79,7 +78,13 @@ fn put_away_when_free(edit place: Shelf, packed: [u8]) {
   }
 }
 
-pub fn report() -> Report { Porter.report() }
+// Returns what the scarf is called, once it has a file.
+pub fn name() -> Text? { Porter.report().name }
+
+pub fn has_name() -> Bool { name() is not none }
+
+// Returns why the last try to put the scarf away failed, if it did.
+pub fn problem() -> Text? { Porter.report().problem }
 
 // Has the scarf put away, and returns at once.
 pub fn send(saved: Parcel) {
@@ -94,5 +99,5 @@ pub fn wait() -> Bool { changed.wait_until(() => Porter.is_idle()) }
 // Returns true once the scarf is safely in its file, or false if it isn't.
 pub fn put_away(saved: Parcel) -> Bool {
   send(saved)
-  wait() and report().problem is none
+  wait() and problem() is none
 }

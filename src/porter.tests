@@ -10,15 +10,15 @@ fn at_row(rows: Int) -> Parcel {
   app.parcel()
 }
 
-test "the report has the name once there's a file, and the problem until a try succeeds" {
+test "the porter has the name once there's a file, and the problem until a try succeeds" {
   alongside(Shelf.new("valley"), () => {
-    expect report() == Report {}
+    expect not has_name() and name() is none and problem() is none
     Fs.free_bytes = 0
     expect not put_away(at_row(1))
-    expect report() == Report { problem: "the disk is full" } and Fs.files.is_empty()
+    expect name() is none and problem() == "the disk is full" and Fs.files.is_empty()
 
     Fs.free_bytes = 100_000
-    expect put_away(at_row(1)) and report() == Report { name: "valley" }
+    expect put_away(at_row(1)) and has_name() and name() == "valley" and problem() is none
   })
 }
 

@@ -5,6 +5,7 @@ import extra/tui { Run, Style }
 import ./app { App, Mode }
 import ./fabric
 import ./help
+import ./leaving
 import ./lesson { Lesson }
 import ./panel
 import ./porter
@@ -13,9 +14,6 @@ import ./valley { flock_size }
 
 const notice_time = 8s
 
-// A change has to be on the disk within 30 seconds, and this leaves a slow one some of that time.
-const put_away_period = 20s
-
 // This runs again after every key or timer, so change the state only inside a handler, such as
 // `if ui.is_pressed(…)` or `if ui.every(…)`.
 pub fn show(edit app: App, support: ColorSupport) {
@@ -23,7 +21,7 @@ pub fn show(edit app: App, support: ColorSupport) {
   claim app.circle.scarf.rows.starts_with(old app.circle.scarf.rows)
 
   if app.is_knitting() and ui.every("row", app.pace.row_time) { app.knit_row() }
-  if porter.report().name is not none { keep_putting_away(app) }
+  leaving.keep_putting_away(app)
 
   if app.mode is :reading_help {
     ui.with_size((columns, _) => help.show(fabric.zoom_for(columns - panel.width), support))
@@ -34,10 +32,10 @@ pub fn show(edit app: App, support: ColorSupport) {
     })
   }
 
-  show_name(porter.report())
+  show_name()
   show_status(edit app)
 
-  if app.is_asking { return ask(edit app, porter.report()) }
+  if app.is_asking { return ask(edit app) }
 
   ui.styled_text(hint_line(hints(app.mode)), wraps: false)
 
@@ -50,16 +48,6 @@ pub fn show(edit app: App, support: ColorSupport) {
   }
 
   if app.mode is not :picking(_) { pace_keys(edit app) }
-}
-
-fn keep_putting_away(app: App) {
-  if ui.every("put away", put_away_period) { porter.send(app.parcel()) }
-
-  // No timer runs while the program is suspended. The key goes on to suspend it.
-  ui.intercept_keys(event => {
-    if event is :key(:char('z'), :ctrl) { _ = porter.put_away(app.parcel()) }
-    false
-  })
 }
 
 // Each hint is a key and what it does.
@@ -97,11 +85,11 @@ fn show_scarf(app: App, support: ColorSupport) {
 }
 
 // A long name is cut short, to leave room for the problem.
-fn show_name(report: porter.Report) {
-  if report == porter.Report {} { return }
+fn show_name() {
+  if not porter.has_name() and porter.problem() is none { return }
   ui.row(gap: 2, () => {
-    ui.label(report.name else "", style: Style { bold: true }, width: :fill)
-    if report.problem is some(why) {
+    ui.label(porter.name() else "", style: Style { bold: true }, width: :fill)
+    if porter.problem() is some(why) {
       ui.label("Not put away: {why}", style: Style { color: :red, bold: true }, width: :fit)
     }
   })
@@ -122,19 +110,11 @@ fn show_status(edit app: App) {
   })
 }
 
-fn ask_or_quit(edit app: App) {
-  if porter.report().name is none { app.is_asking = true } else { put_away_and_quit(edit app) }
-}
-
-fn put_away_and_quit(edit app: App) {
-  if porter.put_away(app.parcel()) { ui.quit() } else { app.is_asking = true }
-}
-
 // If a try succeeds meanwhile, the question stays, since an answer may be on its way.
-fn ask(edit app: App, report: porter.Report) {
-  (question, answers) = if report.problem is some(why) {
+fn ask(edit app: App) {
+  (question, answers) = if porter.problem() is some(why) {
     ("Not put away: {why}. Try again?", "y try again|n quit anyway|Esc back")
-  } else if report.name is none {
+  } else if not porter.has_name() {
     ("Put the scarf away, to take it up again later?", "y put it away|n quit without it|Esc back")
   } else {
     ("The scarf has been put away now. Quit?", "y quit|Esc back")
@@ -144,7 +124,7 @@ fn ask(edit app: App, report: porter.Report) {
   ui.dialog("quit", "Quit", gap: 1, () => {
     ui.text(question)
     ui.styled_text(hint_line(answers))
-    if ui.is_pressed(:char('y')) { put_away_and_quit(edit app) }
+    if ui.is_pressed(:char('y')) { leaving.put_away_and_quit(edit app) }
     if ui.is_pressed(:char('n')) { ui.quit() }
     if ui.is_pressed(:escape) { app.is_asking = false }
   })
@@ -165,7 +145,7 @@ fn tending_keys(edit app: App) {
   if ui.is_pressed(:char('u')) { app.undo() }
   if ui.is_pressed(:char('s')) { app.start_picking() }
   if ui.is_pressed(:char('?')) { app.open_help() }
-  if ui.is_pressed(:char('q')) { ask_or_quit(edit app) }
+  if ui.is_pressed(:char('q')) { leaving.ask_or_quit(edit app) }
   for sheep in 0..flock_size {
     if ui.is_pressed(:char(Char(u8('1' + sheep)))) { app.give_fleece(sheep) }
   }
@@ -205,7 +185,7 @@ fn picking_keys(edit app: App) {
 
 fn help_keys(edit app: App) {
   if ui.is_pressed(:escape) or ui.is_pressed(:char('?')) { app.go_back() }
-  if ui.is_pressed(:char('q')) { ask_or_quit(edit app) }
+  if ui.is_pressed(:char('q')) { leaving.ask_or_quit(edit app) }
 }
 
 fn pace_keys(edit app: App) {
