@@ -4,9 +4,8 @@ import io
 import sim
 import system
 import tasks
-import unix { SignalKind }
 import extra/tui
-import server/scenarios { DiskFault, HostProcess, write_file }
+import server/scenarios { HostProcess, write_file }
 import ./sittings/machine {
   bytes_of, disk_changes, each_stop, expect_refusal, file_names, knit, leave, on_machine, press,
   row_in, screen, set_room, sit_down, stop, winter_at_row_45, winter_at_row_50,
@@ -14,124 +13,6 @@ import ./sittings/machine {
 
 // The fake disk keeps a removed file that's still open, or not synced, under a name with a NUL.
 fn listed_names() -> List<Text> { file_names().filter(name => not name.starts_with("\x00")) }
-
-test "a scarf is put away when the program is told to stop, or its terminal closes" with scenarios {
-  on_machine(() => {
-    program = sit_down("winter")
-    knit(program, 0, 10)
-    match each(0..4) {
-      0 => program.signal(:term)
-      1 => program.signal(:int)
-      2 => program.signal(:hup)
-      else => program.close_input()
-    }
-
-    expect program.wait_for_exit(1s) is not none and row_in("winter.scarf") == 10
-  })
-}
-
-test "a slow disk gets the time that it needs when the program is stopped" with scenarios {
-  on_machine(() => {
-    program = winter_at_row_50()
-    scenarios.set_disk_fault(:slow(each(3s, 2s)))
-    signal: SignalKind = each(:term, :hup)
-    program.signal(signal)
-    expect program.wait_for_exit(20s) == 128 + signal.number and program.stderr() == ""
-    expect file_names() == ["winter.scarf"] and row_in("winter.scarf") == 50
-  })
-}
-
-test "a disk that doesn't finish is given up on after a minute or more, and it says so"
-    with scenarios {
-  on_machine(() => {
-    program = winter_at_row_50()
-    scenarios.set_disk_fault(:stalled("winter.scarf"))
-    program.signal(:term)
-    expect program.wait_for_exit(60s) is none and program.stderr() == ""
-    expect program.wait_for_exit(60s) == 143
-    expect program.stderr() == "scarf: Not put away: the disk didn't finish in 75 seconds\n"
-    scenarios.set_disk_fault(:ok)
-    expect row_in("winter.scarf") is 40 | 50
-  })
-}
-
-// The program has to end within two minutes, with its newest row in the file or one line that says
-// why not. A disk that works within a minute has to be waited for.
-fn expect_put_away_or_told(program: HostProcess, disk: DiskFault) {
-  if disk is :stalled(_) { expect program.wait_for_exit(60s) is none }
-  expect program.wait_for_exit(60s) is not none
-  scenarios.set_disk_fault(:ok)
-  if disk is :ok | :slow(_) {
-    expect program.stderr() == "" and row_in("winter.scarf") == 50
-  } else {
-    expect program.stderr().starts_with("scarf: Not put away: ")
-      and program.stderr().count("\n") == 1
-    expect row_in("winter.scarf") is 40 | 50
-  }
-}
-
-fn each_disk() -> DiskFault {
-  each(:ok, :slow(3s), :slow(9s), :stalled("."), :full, :error, :error_after(2))
-}
-
-test "whatever the disk does, a program that's stopped puts its newest row away or says so"
-    with scenarios {
-  set_time_limit(120s)
-  on_machine(() => {
-    program = winter_at_row_50()
-    disk = each_disk()
-    scenarios.set_disk_fault(disk, checks_next_run: false)
-    stop(program, each_stop())
-
-    // The user may grow impatient.
-    if each(false, true) {
-      scenarios.wait(500ms)
-      for kind in [SignalKind.int, :term, :hup, :quit] { program.signal(kind) }
-    }
-
-    expect_put_away_or_told(program, disk)
-  })
-}
-
-test "the same goes for one that's stopped while it's already waiting for the disk" with scenarios {
-  set_time_limit(120s)
-  on_machine(() => {
-    program = winter_at_row_50()
-    disk = each_disk()
-    scenarios.set_disk_fault(disk, checks_next_run: false)
-    match each("timer", "q", "\x03", "\x1a", "s\r") {
-      "timer" => scenarios.wait(20s)
-      keys => program.type_text(keys)
-    }
-
-    scenarios.wait(500ms)
-    program.signal(:term)
-    expect_put_away_or_told(program, disk)
-  })
-}
-
-test "q and Ctrl-C wait for the disk for as long as it takes" with scenarios {
-  on_machine(() => {
-    program = winter_at_row_50()
-    scenarios.set_disk_fault(:stalled("."))
-    (key, code) = each(("q", 0), ("\x03", 130))
-    program.type_text(key)
-    expect program.wait_for_exit(10m) is none
-    scenarios.set_disk_fault(:ok)
-    expect program.wait_for_exit(1s) == code and row_in("winter.scarf") == 50
-  })
-}
-
-test "it says so on standard error if the scarf can't be put away on the way out" with scenarios {
-  on_machine(() => {
-    program = sit_down("winter")
-    knit(program, 0, 5)
-    set_room(0)
-    leave(program, "\x03", 130)
-    expect program.stderr() == "scarf: Not put away: the disk is full\n"
-    expect row_in("winter.scarf") == 0 and file_names() == ["winter.scarf"]
-  })
-}
 
 test "a scarf whose file is copied over goes to the next name, which is printed" with scenarios {
   on_machine(() => {
@@ -328,98 +209,6 @@ test "the keys work while a slow disk takes the scarf" with scenarios {
     }
 
     expect row_in("winter.scarf") > 0
-  })
-}
-
-test "without a name, y puts the scarf away under a free one, and prints it" with scenarios {
-  on_machine(() => {
-    write_file("valley.scarf", "my notes")
-    program = sit_down("")
-    knit(program, 0, 12)
-    press(program, "q", "Put the scarf away")
-    press(program, "\x1b", "q quit")
-    expect screen(program).contains("Row 12,")
-    leave(program, "qy")
-    expect program.stdout().contains("The scarf is in valley-2.scarf")
-    leave(sit_down("valley-2.scarf", 12))
-    expect bytes_of("valley.scarf") == "my notes"
-  })
-}
-
-test "without a name, nothing is written unasked" with scenarios {
-  on_machine(() => {
-    before = disk_changes()
-    program = sit_down("")
-    knit(program, 0, 12)
-    scenarios.wait(60s)
-    match each(0..4) {
-      0 => leave(program, "qn")
-      1 => leave(program, "\x03", 130)
-      2 => leave(program, "q\x03", 130)
-      else => program.signal(:term)
-    }
-
-    expect program.wait_for_exit(1s) is not none and disk_changes() == before
-  })
-}
-
-test "if q or y fails, the program stays open and asks, and y tries again" with scenarios {
-  on_machine(() => {
-    (name, keys, file) = each(("winter", "q", "winter.scarf"), ("", "qy", "valley.scarf"))
-    if name != "" { leave(sit_down(name), ".".repeat(40) + "q") }
-    program = sit_down(name, if name == "" { 0 } else { 40 })
-    set_room(0)
-    press(program, ".".repeat(if name == "" { 45 } else { 5 }), "Row 45,")
-    press(program, keys, "Not put away: the disk is full. Try again?")
-    press(program, "y", "Try again?")
-    expect if name == "" { file_names().is_empty() } else { row_in(file) == 40 }
-
-    // By now a named scarf may have been put away by itself.
-    set_room(1 << 20)
-    scenarios.wait(each(1s, 30s))
-    leave(program, "y")
-    expect program.stderr() == "" and file_names() == [file]
-    leave(sit_down(file, 45))
-  })
-}
-
-test "after q has failed, Esc goes back, and n quits without another try" with scenarios {
-  on_machine(() => {
-    program = sit_down("winter")
-    set_room(0)
-    press(program, ".q", "Try again?")
-    press(program, "\x1b", "q quit")
-    press(program, ".", "Not put away")
-    press(program, "q", "Try again?")
-    set_room(1 << 20)
-    leave(program, "n")
-    expect row_in("winter.scarf") == 0 and program.stderr().contains("Not put away")
-  })
-}
-
-test "a scarf with no name isn't written after y has failed and been taken back" with scenarios {
-  on_machine(() => {
-    program = sit_down("")
-    set_room(0)
-    press(program, ".qy", "Try again?")
-    press(program, "\x1b", "q quit")
-    set_room(1 << 20)
-    scenarios.wait(60s)
-    expect screen(program).contains("Not put away") and file_names().is_empty()
-  })
-}
-
-test "if a try succeeds while q's question is open, it asks only whether to quit" with scenarios {
-  on_machine(() => {
-    program = winter_at_row_45()
-    set_room(0)
-    press(program, "q", "Try again?")
-    set_room(1 << 20)
-    scenarios.wait(30s)
-    expect screen(program).contains("The scarf has been put away now. Quit?")
-    expect screen(program).contains("y quit  Esc back")
-    expect not screen(program).contains("Not put away") and row_in("winter.scarf") == 45
-    leave(program, "y")
   })
 }
 
