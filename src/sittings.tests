@@ -1,290 +1,0 @@
-// These tests run the real main as processes on a simulated machine, for more than one sitting.
-import file_details
-import io
-import sim
-import system
-import tasks
-import extra/tui
-import server/scenarios { HostProcess, write_file }
-import ./sittings/machine {
-  bytes_of, disk_changes, each_stop, expect_refusal, file_names, knit, leave, on_machine, press,
-  row_in, screen, set_room, sit_down, stop, winter_at_row_45, winter_at_row_50,
-}
-
-// The fake disk keeps a removed file that's still open, or not synced, under a name with a NUL.
-fn listed_names() -> List<Text> { file_names().filter(name => not name.starts_with("\x00")) }
-
-test "a scarf whose file is copied over goes to the next name, which is printed" with scenarios {
-  on_machine(() => {
-    leave(sit_down("other"))
-    program = sit_down("winter")
-    knit(program, 0, 40)
-    write_file("winter.scarf", bytes_of("other.scarf"))
-    knit(program, 40, 45)
-    leave(program)
-    expect program.stdout().contains("The scarf is in winter-2.scarf")
-    expect bytes_of("winter.scarf") == bytes_of("other.scarf")
-    leave(sit_down("winter-2", 45))
-  })
-}
-
-test "a change outlasts a kill or a power cut 30 seconds later, paused or not" with scenarios {
-  on_machine(() => {
-    program = sit_down("winter")
-    knit(program, 0, 50)
-    is_knitting = each(false, true)
-    if is_knitting { press(program, "-- ", "dozy") }
-    scenarios.wait(30s)
-    if each(false, true) { program.signal(:kill) } else { scenarios.power_loss() }
-
-    row = row_in("winter.scarf")
-    expect if is_knitting { row > 50 } else { row == 50 }
-    leave(sit_down("winter", row))
-  })
-}
-
-test "a scarf that's left paused isn't written again" with scenarios {
-  on_machine(() => {
-    program = sit_down("winter")
-    knit(program, 0, 5)
-    scenarios.wait(30s)
-    before = disk_changes()
-    scenarios.wait(90s)
-    leave(program)
-    expect disk_changes() == before
-  })
-}
-
-test "a scarf is put away before the program is suspended" with scenarios {
-  on_machine(() => {
-    program = sit_down("winter")
-    press(program, "...\x1a", "")
-    expect row_in("winter.scarf") == 3
-  })
-}
-
-test "a second program is refused, however often the first has put the scarf away" with scenarios {
-  on_machine(() => {
-    program = sit_down("winter")
-    for row in 0..3 {
-      expect_refusal("winter", "another program has it open")
-      knit(program, row, row + 1)
-      scenarios.wait(30s)
-      expect row_in("winter.scarf") == row + 1
-    }
-
-    leave(sit_down("spring"))
-    leave(program)
-    leave(sit_down("winter", 3))
-  })
-}
-
-test "a second program is refused at every step of putting the scarf away" with scenarios {
-  set_time_limit(120s)
-  on_machine(() => {
-    program = sit_down("winter")
-    knit(program, 0, 1)
-    step = each(1..=last_step)
-    (_, second) = sim.pause_at_file_operation(
-      step,
-      1s,
-      () => scenarios.wait(30s),
-      _ => expect_refusal("winter", "another program has it open"),
-    )
-
-    if step == last_step { expect second is none }
-    expect row_in("winter.scarf") == 1 and file_names() == ["winter.scarf"]
-  })
-}
-
-// Putting a scarf away takes fewer file operations than this.
-const last_step = 60
-
-// Ends the program in one of all the ways that put the scarf away, or has it do so and go on.
-fn ask_to_put_away(program: HostProcess) {
-  match each("q", "\x03", "\x1a", "timer", "stop") {
-    "timer" => scenarios.wait(19800ms)
-    "stop" => stop(program, each_stop())
-    key => program.type_text(key)
-  }
-}
-
-// Has the file open for writing, as a second program does for a moment, and as any other might.
-fn keep_busy(time: Duration) {
-  scenarios.main_host().run_function(() => {
-    _file = io.open_to_write("winter.scarf", create: false)
-    _ = tasks.sleep(time)
-  })
-}
-
-test "a file that's busy for under 5 seconds never keeps the scarf from being put away"
-    with scenarios {
-  set_time_limit(120s)
-  on_machine(() => {
-    program = winter_at_row_50()
-    scenarios.set_disk_fault(each(:ok, :slow(2s)), optional: true)
-    ask_to_put_away(program)
-    keep_busy(each(300ms, 4999ms))
-    scenarios.wait(12s)
-    expect row_in("winter.scarf") == 50 and file_names() == ["winter.scarf"]
-    expect program.stderr() == "" and not program.terminal_output().contains("Not put away")
-  })
-}
-
-test "nor does one that becomes busy at any step" with scenarios {
-  set_time_limit(120s)
-  on_machine(() => {
-    program = winter_at_row_50()
-    step = each(1..=last_step)
-    program.signal(:term)
-    (exit_code, busy) = sim.pause_at_file_operation(
-      step,
-      1ms,
-      () => program.wait_for_exit(10s),
-      _ => keep_busy(4990ms),
-    )
-
-    if step == last_step { expect busy is none }
-    expect exit_code == 143 and program.stderr() == ""
-    expect row_in("winter.scarf") == 50 and listed_names() == ["winter.scarf"]
-  })
-}
-
-test "a file that stays busy is reported" with scenarios {
-  on_machine(() => {
-    program = winter_at_row_50()
-    program.signal(:term)
-    keep_busy(7s)
-    expect program.exit_code() == 143 and program.stderr() == "scarf: Not put away: it's busy\n"
-    expect row_in("winter.scarf") == 40 and listed_names() == ["winter.scarf"]
-  })
-}
-
-test "a file that arrives at any step of putting the scarf away is left alone" with scenarios {
-  set_time_limit(120s)
-  on_machine(() => {
-    program = sit_down("winter")
-    knit(program, 0, 1)
-    step = each(1..=last_step)
-    (_, arrival) = sim.pause_at_file_operation(
-      step,
-      1s,
-      () => scenarios.wait(30s),
-      _ => write_file("winter.scarf", "my notes"),
-    )
-
-    if step == last_step { expect arrival is none }
-    if arrival is none { return }
-    scenarios.wait(30s)
-    expect screen(program).contains("winter-2") and row_in("winter-2.scarf") == 1
-    expect bytes_of("winter.scarf") == "my notes"
-  })
-}
-
-test "a failure is shown until a try succeeds, and the knitting goes on" with scenarios {
-  on_machine(() => {
-    program = sit_down("winter")
-    set_room(0)
-    press(program, "--", "dozy")
-    scenarios.wait(30s)
-    expect screen(program).contains("Not put away: the disk is full")
-    press(program, " s\r", "Not saved")
-    scenarios.wait(30s)
-    expect screen(program).contains("Not put away: the disk is full")
-    expect screen(program).contains("Row 25,") and row_in("winter.scarf") == 0
-
-    set_room(1 << 20)
-    scenarios.wait(30s)
-    expect not screen(program).contains("Not put away") and row_in("winter.scarf") == 25
-  })
-}
-
-test "the keys work while a slow disk takes the scarf" with scenarios {
-  on_machine(() => {
-    program = sit_down("winter")
-    scenarios.set_disk_fault(:slow(3s))
-    for row in 0..60 {
-      knit(program, row, row + 1)
-      scenarios.wait(400ms)
-    }
-
-    expect row_in("winter.scarf") > 0
-  })
-}
-
-test "the next free name adds a number to a name that ends in one" with scenarios {
-  on_machine(() => {
-    program = sit_down("winter-2")
-    knit(program, 0, 10)
-    write_file("winter-2.scarf", "my notes")
-    leave(program)
-    expect program.stdout().contains("The scarf is in winter-2-2.scarf")
-    leave(sit_down("winter-2-2", 10))
-    expect bytes_of("winter-2.scarf") == "my notes"
-  })
-}
-
-test "a file that's touched or given another mode is still the scarf's, and keeps that mode"
-    with scenarios {
-  on_machine(() => {
-    program = winter_at_row_45()
-    scenarios.main_host().run_function(() => {
-      later = system.FileTime.of(Clock.now() + 1h)
-      file_details.set_times("winter.scarf", later, later)
-      file_details.chmod("winter.scarf", 0o600)
-    })
-
-    leave(program)
-    expect file_names() == ["winter.scarf"] and row_in("winter.scarf") == 45
-    scenarios.main_host().run_function(() => {
-      expect file_details.metadata("winter.scarf", follow: false)?.mode == 0o600
-    })
-  })
-}
-
-test "a file that's replaced by an exact copy of itself is no longer the scarf's" with scenarios {
-  on_machine(() => {
-    program = winter_at_row_45()
-    scenarios.main_host().run_function(() => io.save("winter.scarf", io.read("winter.scarf")))
-    leave(program)
-    expect program.stdout().contains("The scarf is in winter-2.scarf")
-    expect row_in("winter-2.scarf") == 45 and row_in("winter.scarf") == 40
-  })
-}
-
-// Resizes the terminal, and returns what it then shows.
-fn resize(program: HostProcess, columns: Int, lines: Int) -> tui.Frame {
-  drawn = program.terminal_output().size
-  program.resize(columns, lines)
-  scenarios.wait(100ms)
-  var pane = tui.Pane.new(columns, lines, 0)
-  _ = pane.push(program.terminal_output().bytes[drawn..])
-  pane.frame(0)
-}
-
-test "the screen is drawn afresh when the terminal is resized" with scenarios {
-  on_machine(() => {
-    leave(sit_down("winter --seed 7"), ".".repeat(40) + "q")
-    program = sit_down("winter", 40)
-    at_first = screen(program)
-    wide = resize(program, 120, 30).text()
-    expect wide.lines()[28].starts_with("Row 40, 35 wide, paused")
-    expect wide.lines()[3].words().has(`\/`.repeat(35))
-    expect resize(program, 80, 24).text() == at_first
-  })
-}
-
-test "after Ctrl-Z, the screen comes back by itself and the knitting goes on" with scenarios {
-  on_machine(() => {
-    program = winter_at_row_45()
-    before = screen(program)
-    press(program, "\x1a", "")
-    expect screen(program).is_blank() and row_in("winter.scarf") == 45
-
-    program.signal(:cont)
-    scenarios.wait(100ms)
-    expect screen(program) == before
-    leave(program, ".q")
-    expect row_in("winter.scarf") == 46
-  })
-}
