@@ -2,8 +2,7 @@
 import extra/tui
 import server/scenarios { HostProcess }
 import ./machine {
-  disk_changes, knit, leave, on_machine, press, row_in, screen, set_room, sit_down,
-  winter_at_row_45,
+  disk_changes, knit, leave, on_machine, press, row_in, screen, set_room, sit_down, winter_at_row,
 }
 
 // Resizes the terminal, and returns what it then shows.
@@ -84,7 +83,7 @@ test "a scarf is put away before the program is suspended" with scenarios {
 
 test "after Ctrl-Z, the screen comes back by itself and the knitting goes on" with scenarios {
   on_machine(() => {
-    program = winter_at_row_45()
+    program = winter_at_row(45)
     before = screen(program)
     press(program, "\x1a", "")
     expect screen(program).is_blank() and row_in("winter.scarf") == 45
@@ -99,8 +98,7 @@ test "after Ctrl-Z, the screen comes back by itself and the knitting goes on" wi
 
 test "the screen is drawn afresh when the terminal is resized" with scenarios {
   on_machine(() => {
-    leave(sit_down("winter --seed 7"), ".".repeat(40) + "q")
-    program = sit_down("winter", 40)
+    program = winter_at_row(40)
     at_first = screen(program)
     wide = resize(program, 120, 30).text()
     expect wide.lines()[28].starts_with("Row 40, 35 wide, paused")

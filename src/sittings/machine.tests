@@ -36,19 +36,11 @@ pub fn leave(program: HostProcess, keys: Str = "q", code: Int = 0) {
   expect program.wait_for_exit(1s) == code
 }
 
-// Returns a program whose file still holds row 40.
-pub fn winter_at_row_45() -> HostProcess {
+// Returns a program that took up `winter` at row 40, which its file still holds.
+pub fn winter_at_row(row: Int) -> HostProcess {
   leave(sit_down("winter --seed 7"), ".".repeat(40) + "q")
   program = sit_down("winter", 40)
-  knit(program, 40, 45)
-  program
-}
-
-// Returns a program whose file still holds row 40.
-pub fn winter_at_row_50() -> HostProcess {
-  leave(sit_down("winter --seed 7"), ".".repeat(40) + "q")
-  program = sit_down("winter", 40)
-  knit(program, 40, 50)
+  knit(program, 40, row)
   program
 }
 

@@ -2,7 +2,7 @@
 import server/scenarios { write_file }
 import ./machine {
   bytes_of, disk_changes, file_names, knit, leave, on_machine, press, row_in, screen, set_room,
-  sit_down, winter_at_row_45,
+  sit_down, winter_at_row,
 }
 
 test "without a name, y puts the scarf away under a free one, and prints it" with scenarios {
@@ -59,7 +59,7 @@ test "if q or y fails, the program stays open and asks, and y tries again" with 
 
 test "if a try succeeds while q's question is open, it asks only whether to quit" with scenarios {
   on_machine(() => {
-    program = winter_at_row_45()
+    program = winter_at_row(45)
     set_room(0)
     press(program, "q", "Try again?")
     set_room(1 << 20)

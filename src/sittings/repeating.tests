@@ -4,7 +4,7 @@ import ./machine {
   bytes_of, disk_changes, file_names, knit, on_machine, press, screen, set_room, sit_down,
 }
 
-fn winter_at_row_60() -> HostProcess {
+fn cast_on_and_knit_60() -> HostProcess {
   program = sit_down("winter --seed 7")
   knit(program, 0, 60)
   program
@@ -28,7 +28,7 @@ fn text_of(file: Str) -> Text { bytes_of(file).into_text() else panic("{file} is
 
 test "a count shows in the panel, the first line, the repeat line and the name" with scenarios {
   on_machine(() => {
-    program = winter_at_row_60()
+    program = cast_on_and_knit_60()
     pick(program, 35, 50)
     press(program, "\r", "Saved as scarf-35-50.txt")
     repeat = "Repeat rows 1 to 16 until you have knitted them 20 times (320 rows in all)."
@@ -48,7 +48,7 @@ test "a count shows in the panel, the first line, the repeat line and the name" 
 
 test "two rows are repeated just before the bind-off" with scenarios {
   on_machine(() => {
-    program = winter_at_row_60()
+    program = cast_on_and_knit_60()
     pick(program, 55, 56)
     press(program, ">\r", "Saved as scarf-55-56-x2.txt")
     expect text_of("scarf-55-56-x2.txt").ends_with("""
@@ -65,7 +65,7 @@ test "two rows are repeated just before the bind-off" with scenarios {
 test "the count stays when an end is moved or marked" with scenarios {
   on_machine(() => {
     (down, end) = ("\x1b[B", "\x1b[F")
-    program = winter_at_row_60()
+    program = cast_on_and_knit_60()
     press(program, "s>>>>{down}{down}m{end}", "Rows 1 to 58 (58 rows)")
     expect screen(program).contains("5 times, 290 rows in all")
     press(program, "\r", "Saved as scarf-1-58-x5.txt")
@@ -76,7 +76,7 @@ test "the count stays when an end is moved or marked" with scenarios {
 
 test "the count stops at 99 and at 1, where it leaves no trace" with scenarios {
   on_machine(() => {
-    program = winter_at_row_60()
+    program = cast_on_and_knit_60()
     pick(program, 55, 58)
     press(program, ">".repeat(120), "99 times, 396 rows in all")
     press(program, "<", "98 times, 392 rows in all")
@@ -110,7 +110,7 @@ test "the count stops at 99 and at 1, where it leaves no trace" with scenarios {
 
 test "Esc drops the count, which never touched a knitter's turn" with scenarios {
   on_machine(() => {
-    program = winter_at_row_60()
+    program = cast_on_and_knit_60()
     scenarios.wait(30s)
     before = disk_changes()
     pick(program, 55, 58)
@@ -127,7 +127,7 @@ test "Esc drops the count, which never touched a knitter's turn" with scenarios 
 
 test "the count stays after a save has failed" with scenarios {
   on_machine(() => {
-    program = winter_at_row_60()
+    program = cast_on_and_knit_60()
     pick(program, 35, 50)
     set_room(0)
     press(program, ">>\r", "Not saved")
@@ -157,7 +157,7 @@ test "the panel says why a stretch can't be repeated, until an end is moved to w
 
 test "the picking screen fits 80 by 24 with a name, a count and a warning" with scenarios {
   on_machine(() => {
-    program = winter_at_row_60()
+    program = cast_on_and_knit_60()
     press(program, "s]" + ">".repeat(98), "99 times, 5,940 rows in all")
     for shown in [
       "end 30 wide.",

@@ -7,11 +7,21 @@ import tasks
 import server/scenarios { HostProcess, write_file }
 import ./machine {
   bytes_of, each_stop, expect_refusal, file_names, knit, leave, on_machine, row_in, screen,
-  sit_down, stop, winter_at_row_45, winter_at_row_50,
+  sit_down, stop, winter_at_row,
 }
 
 // Putting a scarf away takes fewer file operations than this.
 const last_step = 60
+
+// Has the test run once for each file operation that the program makes during `wait`. The program
+// is held just before that one, for `hold` at most, while `intrude` runs. Returns false in the runs
+// that are left over, where `wait` ends first.
+fn intrude_at_each_step(hold: Duration, wait: concurrent fn(), intrude: concurrent fn()) -> Bool {
+  step = each(1..=last_step)
+  (_, intrusion) = sim.pause_at_file_operation(step, hold, wait, _ => intrude())
+  if step == last_step { expect intrusion is none }
+  intrusion is not none
+}
 
 // The fake disk keeps a removed file that's still open, or not synced, under a name with a NUL.
 fn listed_names() -> List<Text> { file_names().filter(name => not name.starts_with("\x00")) }
@@ -54,15 +64,12 @@ test "a second program is refused at every step of putting the scarf away" with 
   on_machine(() => {
     program = sit_down("winter")
     knit(program, 0, 1)
-    step = each(1..=last_step)
-    (_, second) = sim.pause_at_file_operation(
-      step,
+    _ = intrude_at_each_step(
       1s,
       () => scenarios.wait(30s),
-      _ => expect_refusal("winter", "another program has it open"),
+      () => expect_refusal("winter", "another program has it open"),
     )
 
-    if step == last_step { expect second is none }
     expect row_in("winter.scarf") == 1 and file_names() == ["winter.scarf"]
   })
 }
@@ -71,7 +78,7 @@ test "a file that's busy for under 5 seconds never keeps the scarf from being pu
     with scenarios {
   set_time_limit(120s)
   on_machine(() => {
-    program = winter_at_row_50()
+    program = winter_at_row(50)
     scenarios.set_disk_fault(each(:ok, :slow(2s)), optional: true)
     ask_to_put_away(program)
     keep_busy(each(300ms, 4999ms))
@@ -81,28 +88,26 @@ test "a file that's busy for under 5 seconds never keeps the scarf from being pu
   })
 }
 
-test "nor does one that becomes busy at any step" with scenarios {
+test "a file that becomes busy at any step doesn't keep the scarf from being put away"
+    with scenarios {
   set_time_limit(120s)
   on_machine(() => {
-    program = winter_at_row_50()
-    step = each(1..=last_step)
+    program = winter_at_row(50)
     program.signal(:term)
-    (exit_code, busy) = sim.pause_at_file_operation(
-      step,
+    _ = intrude_at_each_step(
       1ms,
-      () => program.wait_for_exit(10s),
-      _ => keep_busy(4990ms),
+      () => { expect program.wait_for_exit(10s) == 143 },
+      () => keep_busy(4990ms),
     )
 
-    if step == last_step { expect busy is none }
-    expect exit_code == 143 and program.stderr() == ""
+    expect program.stderr() == ""
     expect row_in("winter.scarf") == 50 and listed_names() == ["winter.scarf"]
   })
 }
 
 test "a file that stays busy is reported" with scenarios {
   on_machine(() => {
-    program = winter_at_row_50()
+    program = winter_at_row(50)
     program.signal(:term)
     keep_busy(7s)
     expect program.exit_code() == 143 and program.stderr() == "scarf: Not put away: it's busy\n"
@@ -138,7 +143,7 @@ test "the next free name adds a number to a name that ends in one" with scenario
 
 test "a file that's replaced by an exact copy of itself is no longer the scarf's" with scenarios {
   on_machine(() => {
-    program = winter_at_row_45()
+    program = winter_at_row(45)
     scenarios.main_host().run_function(() => io.save("winter.scarf", io.read("winter.scarf")))
     leave(program)
     expect program.stdout().contains("The scarf is in winter-2.scarf")
@@ -149,7 +154,7 @@ test "a file that's replaced by an exact copy of itself is no longer the scarf's
 test "a file that's touched or given another mode is still the scarf's, and keeps that mode"
     with scenarios {
   on_machine(() => {
-    program = winter_at_row_45()
+    program = winter_at_row(45)
     scenarios.main_host().run_function(() => {
       later = system.FileTime.of(Clock.now() + 1h)
       file_details.set_times("winter.scarf", later, later)
@@ -169,16 +174,13 @@ test "a file that arrives at any step of putting the scarf away is left alone" w
   on_machine(() => {
     program = sit_down("winter")
     knit(program, 0, 1)
-    step = each(1..=last_step)
-    (_, arrival) = sim.pause_at_file_operation(
-      step,
+    has_arrived = intrude_at_each_step(
       1s,
       () => scenarios.wait(30s),
-      _ => write_file("winter.scarf", "my notes"),
+      () => write_file("winter.scarf", "my notes"),
     )
 
-    if step == last_step { expect arrival is none }
-    if arrival is none { return }
+    if not has_arrived { return }
     scenarios.wait(30s)
     expect screen(program).contains("winter-2") and row_in("winter-2.scarf") == 1
     expect bytes_of("winter.scarf") == "my notes"

@@ -2,8 +2,7 @@
 import unix { SignalKind }
 import server/scenarios { DiskFault, HostProcess }
 import ./machine {
-  each_stop, file_names, knit, leave, on_machine, row_in, set_room, sit_down, stop,
-  winter_at_row_50,
+  each_stop, file_names, knit, leave, on_machine, row_in, set_room, sit_down, stop, winter_at_row,
 }
 
 fn each_disk() -> DiskFault {
@@ -29,20 +28,14 @@ test "a scarf is put away when the program is told to stop, or its terminal clos
   on_machine(() => {
     program = sit_down("winter")
     knit(program, 0, 10)
-    match each(0..4) {
-      0 => program.signal(:term)
-      1 => program.signal(:int)
-      2 => program.signal(:hup)
-      else => program.close_input()
-    }
-
+    stop(program, each_stop())
     expect program.wait_for_exit(1s) is not none and row_in("winter.scarf") == 10
   })
 }
 
 test "a slow disk gets the time that it needs when the program is stopped" with scenarios {
   on_machine(() => {
-    program = winter_at_row_50()
+    program = winter_at_row(50)
     scenarios.set_disk_fault(:slow(each(3s, 2s)))
     signal: SignalKind = each(:term, :hup)
     program.signal(signal)
@@ -54,7 +47,7 @@ test "a slow disk gets the time that it needs when the program is stopped" with 
 test "a disk that doesn't finish is given up on after a minute or more, and it says so"
     with scenarios {
   on_machine(() => {
-    program = winter_at_row_50()
+    program = winter_at_row(50)
     scenarios.set_disk_fault(:stalled("winter.scarf"))
     program.signal(:term)
     expect program.wait_for_exit(60s) is none and program.stderr() == ""
@@ -69,7 +62,7 @@ test "whatever the disk does, a program that's stopped puts its newest row away 
     with scenarios {
   set_time_limit(120s)
   on_machine(() => {
-    program = winter_at_row_50()
+    program = winter_at_row(50)
     disk = each_disk()
     scenarios.set_disk_fault(disk, checks_next_run: false)
     stop(program, each_stop())
@@ -87,7 +80,7 @@ test "whatever the disk does, a program that's stopped puts its newest row away 
 test "the same goes for one that's stopped while it's already waiting for the disk" with scenarios {
   set_time_limit(120s)
   on_machine(() => {
-    program = winter_at_row_50()
+    program = winter_at_row(50)
     disk = each_disk()
     scenarios.set_disk_fault(disk, checks_next_run: false)
     match each("timer", "q", "\x03", "\x1a", "s\r") {
@@ -103,7 +96,7 @@ test "the same goes for one that's stopped while it's already waiting for the di
 
 test "q and Ctrl-C wait for the disk for as long as it takes" with scenarios {
   on_machine(() => {
-    program = winter_at_row_50()
+    program = winter_at_row(50)
     scenarios.set_disk_fault(:stalled("."))
     (key, code) = each(("q", 0), ("\x03", 130))
     program.type_text(key)
