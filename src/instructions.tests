@@ -5,6 +5,7 @@ import sha256
 import ./habit { Habit, Move }
 import ./circle { Circle }
 import ./novice { Face, Lean, Needles, Shape }
+import ./samples { scarf_after, scarf_at_row }
 import ./scarf { Row, Width }
 import ./stitch { Look, Loop, Stitch, loops_of }
 import ./village
@@ -240,9 +241,8 @@ test "a sampler of every stitch is written out in full" {
 test "every kind of stitch can be followed on both sides" {
   var knitters = copy village.gather(1).knitters
   knitters[0].habits = [Habit { move: Move { kind: each(Kind.all) } }]
-  var circle = Circle.new(knitters, each(1, 2, 3, 10, 39, 40), 1)
-  for _ in 0..2 { circle.knit_row() }
-  expect_same_fabric(circle.scarf, 1, 2)
+  scarf = scarf_after(2, Circle.new(knitters, each(1, 2, 3, 10, 39, 40), 1))
+  expect_same_fabric(scarf, 1, 2)
 }
 
 // This doesn't rely on `in_wool`.
@@ -256,9 +256,8 @@ test "a row makes the same fabric from either side" (kinds: List<Kind>) {
 }
 
 test "any stretch of the village's scarf can be followed" (start: u8, length: u8) {
-  var circle = village.gather(1)
-  for _ in 0..=Int(start) + length { circle.knit_row() }
-  expect_same_fabric(circle.scarf, Int(start) + 1, Int(start) + length + 1)
+  last = Int(start) + length + 1
+  expect_same_fabric(scarf_at_row(last, seed: 1), Int(start) + 1, last)
 }
 
 test "a scarf from any habits can be followed" (
@@ -268,39 +267,30 @@ test "a scarf from any habits can be followed" (
 ) {
   var knitters = copy village.gather(1).knitters
   knitters[0].habits = habits + moves.map(move => Habit { move })
-  var circle = Circle.new(knitters, width, 1)
-  for _ in 0..24 { circle.knit_row() }
-  expect_same_fabric(circle.scarf, 1, 24)
+  scarf = scarf_after(24, Circle.new(knitters, width, 1))
+  expect_same_fabric(scarf, 1, 24)
 }
 
 test "both readers knit a repeated stretch as many times as were asked for" {
-  var circle = village.gather(7)
-  for _ in 0..60 { circle.knit_row() }
+  scarf = scarf_at_row(60)
   (first, last, times) = each((55, 56, 2), (1, 58, 5), (35, 50, 20), (2, 7, 99))
-  once = circle.scarf.rows[first..last + 1].map(fabric_of)
-  expect follow(write(circle.scarf, first, last, times))
+  once = scarf.rows[first..last + 1].map(fabric_of)
+  expect follow(write(scarf, first, last, times))
     == List.filled_by(once.size * times, at => once[at % once.size])
 }
 
 test "a count adds to the first line, and adds a line before the bind-off" {
-  var circle = village.gather(7)
-  for _ in 0..60 { circle.knit_row() }
+  scarf = scarf_at_row(60)
   (times, in_all) = each((2, "32"), (20, "320"), (99, "1,584"))
   repeat = "Repeat rows 1 to 16 until you have knitted them {times} times ({in_all} rows in all)."
-  expect write(circle.scarf, 35, 50, times)
-    == write(circle.scarf, 35, 50)
+  expect write(scarf, 35, 50, times)
+    == write(scarf, 35, 50)
       .replace("rows 35 to 50\n", "rows 35 to 50, {times} times\n")
       .replace("Bind off", "{repeat}\nBind off")
 }
 
-fn scarf_of_1000_rows() -> Scarf {
-  var circle = village.gather(7)
-  for _ in 0..1000 { circle.knit_row() }
-  circle.scarf
-}
-
 test "a bobble in a WS row is purled, and each kind is explained only where it's used" {
-  scarf = scarf_of_1000_rows()
+  scarf = scarf_at_row(1000)
   expect write(scarf, 53, 54).ends_with("""
     and how many it leaves.
 
@@ -322,7 +312,7 @@ test "a bobble in a WS row is purled, and each kind is explained only where it's
 }
 
 test "a bobble in an RS row is knitted" {
-  scarf = scarf_of_1000_rows()
+  scarf = scarf_at_row(1000)
   expect write(scarf, 54, 54) == """
     The Endless Valley Scarf, rows 54 to 54
 

@@ -1,16 +1,11 @@
 import ./app { App }
 import ./instructions
 import ./lesson { Lesson }
+import ./samples { app_at_row, file_at_row, parcel_at_row, scarf_at_row }
 import ./scarf { Row }
 import ./stitch { Kind, Stitch }
 import ./valley { Sheep, SheepId }
 import ./yarn { Ball, Dye }
-
-fn knitted(rows: Int) -> App {
-  var app = App.new(7)
-  for _ in 0..rows { app.knit_row() }
-  app
-}
 
 type Deed =
   | knit(u8)
@@ -63,11 +58,11 @@ test "a scarf that's put away after every deed goes on like one that never was" 
 }
 
 test "instructions aren't a scarf" {
-  expect unpack(instructions.write(knitted(3).circle.scarf, 1, 3)) fails Flaw.not_a_scarf
+  expect unpack(instructions.write(scarf_at_row(3), 1, 3)) fails Flaw.not_a_scarf
 }
 
 test "a scarf is refused if it's cut short, added to or changed anywhere" {
-  packed = knitted(3).parcel().pack()
+  packed = file_at_row(3)
   expect unpack(packed + [0]) fails Flaw.damaged
   for at in 0..packed.size {
     flaw: Flaw = if at < heading.size { :not_a_scarf } else { :damaged }
@@ -91,7 +86,7 @@ Part is Bytes
 
 // Returns the file of a scarf of one row, with a part swapped for another and a checksum to suit.
 fn forged(real: Part, fake: Part) -> List<u8> {
-  body = bytes.encode(knitted(1).parcel())
+  body = bytes.encode(parcel_at_row(1))
   case_size = 3
   seal(body.replace(bytes.encode(real)[case_size..], bytes.encode(fake)[case_size..]))
 }
@@ -103,7 +98,7 @@ fn plain_rows(widths: [Int]) -> Part {
 }
 
 test "a scarf that breaks a rule is refused, though its checksum is right" {
-  circle = knitted(1).circle
+  circle = app_at_row(1).circle
   rows = Part.rows(circle.scarf.rows)
   expect unpack(forged(rows, plain_rows([5, 5]))).circle.scarf.on_needle().size == 5
 
@@ -124,7 +119,7 @@ test "a scarf that breaks a rule is refused, though its checksum is right" {
 }
 
 test "whatever is made of a forged scarf can be knitted on" (at: u16, byte: u8) {
-  var body = bytes.encode(knitted(2).parcel())
+  var body = bytes.encode(parcel_at_row(2))
   body[at % body.size] = byte
   var app = App.taken_up(unpack(seal(body)) catch _ { return })
   for _ in 0..60 { app.knit_row() }

@@ -1,6 +1,7 @@
 import sim
 import system { FakeDisk, FakeLog }
 import tasks
+import ./samples { scarf_after, scarf_at_row }
 import ./village
 
 fn disk_with_notes() -> FakeDisk {
@@ -15,8 +16,7 @@ with Fs, Disk, FileInfo, FileControl = disk_with_notes(), Log = FakeLog.new()
 fn knitted_by(seat: Int) -> Scarf {
   var circle = village.gather(1)
   circle.hand_to(seat)
-  for _ in 0..3 { circle.knit_row() }
-  circle.scarf
+  scarf_after(3, circle)
 }
 
 const first_three = Stretch { anchor: 3, cursor: 1 }
@@ -58,8 +58,7 @@ test "a count goes in the name, before any number" {
 }
 
 test "rows that change width, or are odd in number, are saved once but not repeated" {
-  var circle = village.gather(7)
-  for _ in 0..60 { circle.knit_row() }
+  scarf = scarf_at_row(60)
   (anchor, cursor, snag) = each(
     (1, 2, Snag.other_width(29, 30)),
     (32, 35, Snag.other_width(34, 35)),
@@ -70,10 +69,10 @@ test "rows that change width, or are odd in number, are saved once but not repea
   )
 
   repeated = Stretch { anchor, cursor, times: each(2, 99) }
-  expect repeated.snag(circle.scarf) == snag
-  expect save(circle.scarf, repeated) fails Snag(_)
+  expect repeated.snag(scarf) == snag
+  expect save(scarf, repeated) fails Snag(_)
   expect Fs.files.size == 1
 
-  _ = save(circle.scarf, Stretch { anchor, cursor })
+  _ = save(scarf, Stretch { anchor, cursor })
   expect Fs.files.size == 2
 }
