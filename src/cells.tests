@@ -15,11 +15,16 @@ pub fn cells_of(frame: Frame) -> List<List<Cell>> {
   })
 }
 
+// Returns what a terminal shows once it has taken this output.
+pub fn screen_after(output: [u8], columns: Int = 80, lines: Int = 24) -> Frame {
+  var pane = Pane.new(columns, lines, 0)
+  _ = pane.push(output)
+  pane.frame(0)
+}
+
 // Returns a frame's first line as a terminal with these colors would show it.
 pub fn on_terminal(frame: Frame, support: ColorSupport) -> List<Cell> {
-  var pane = Pane.new(100, 1, 0)
-  _ = pane.push(tui.format_runs(frame.runs()[0], support))
-  cells_of(pane.frame(0))[0]
+  cells_of(screen_after(tui.format_runs(frame.runs()[0], support), 100, 1))[0]
 }
 
 fn all_tints() -> Map<Color, Dye> {

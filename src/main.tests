@@ -3,8 +3,9 @@ import sockets { FakeSignals }
 import system { FakeDisk, FakeEnv, FakeLog, FakeStdin, FakeStdout }
 import tasks
 import unix { FakeTerminal }
-import extra/tui { Frame, Pane }
-import ./cells { cells_of }
+import extra/tui { Frame }
+import ./cells { cells_of, screen_after }
+import ./key_codes { ctrl_c }
 
 with Env = FakeEnv.new(),
   Fs, Disk, FileInfo, FileControl = FakeDisk.new(),
@@ -49,7 +50,7 @@ test "Ada's first cable can be seen on a terminal that lacks true color" {
 
 test "Ctrl-C isn't a success" {
   run_as_written()
-  Stdin.after(1s, "\x03")
+  Stdin.after(1s, ctrl_c)
   expect main() == 130
 }
 
@@ -81,18 +82,14 @@ Thawing is Stdout {
 }
 
 // Plays all that was drawn, up to where the program left the screen.
-fn last_screen() -> Frame {
-  var pane = Pane.new(80, 24, 0)
-  _ = pane.push(Stdout.out.cut_bytes("\x1b[?1049l").0)
-  pane.frame(0)
-}
+fn last_screen() -> Frame { screen_after(Stdout.out.cut_bytes("\x1b[?1049l").0) }
 
 // Knits 30 rows in three seconds, and returns the screen as it is some time later.
 fn screen_after_freeze(freeze: Duration) -> Frame {
   Stdout.out.clear()
   Env.arguments = ["--seed", "7"]
   for row in 1..=30 { Stdin.after(100ms * row, ".") }
-  Stdin.after(60s, "\x03")
+  Stdin.after(60s, ctrl_c)
   from = Clock.monotonic() + 1s
   with Stdout = Thawing { from, until: from + freeze } { expect main() == 130 }
   last_screen()

@@ -1,15 +1,16 @@
 // What the keys should do, written plainly from README.md and NOTES.md.
 import ./editor { Field }
 import ./habit { Habit, Move }
+import ./key_codes
 import ./lesson { Lesson }
 
 pub table Key | bytes: Str {
-  left        | "\x1b[D"
-  right       | "\x1b[C"
-  up          | "\x1b[A"
-  down        | "\x1b[B"
+  left        | key_codes.left
+  right       | key_codes.right
+  up          | key_codes.up
+  down        | key_codes.down
   enter       | "\r"
-  escape      | "\x1b"
+  escape      | key_codes.escape
   add         | "a"
   remove      | "x"
   earlier     | "["

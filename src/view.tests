@@ -6,21 +6,12 @@ import ./cells { cells_of, dye_of, dyes_marked, loops_on }
 import ./editor { Field }
 import ./habit { Habit, Move, Rhythm }
 import ./instructions
+import ./key_codes { down, end, escape, home, left, page_down, page_up, right, up }
 import ./model { Key, Model, Ways }
 import ./shelf { Shelf }
 import ./stitch { Look, loops_of }
 
 with Fs, Disk, FileInfo, FileControl = FakeDisk.new(), Log = FakeLog.new()
-
-const up = "\x1b[A"
-const down = "\x1b[B"
-const right = "\x1b[C"
-const left = "\x1b[D"
-const page_up = "\x1b[5~"
-const page_down = "\x1b[6~"
-const home = "\x1b[H"
-const end = "\x1b[F"
-const escape = "\x1b"
 
 type Player { app: App, session: ui.Session }
 

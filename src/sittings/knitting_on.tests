@@ -1,18 +1,17 @@
 // What happens in the middle of a sitting: putting away on a timer, Ctrl-Z and resizing.
-import extra/tui
 import server/scenarios { HostProcess }
+import ../cells { screen_after }
+import ../key_codes { ctrl_z }
 import ./machine {
   disk_changes, knit, leave, on_machine, press, row_in, screen, set_room, sit_down, winter_at_row,
 }
 
 // Resizes the terminal, and returns what it then shows.
-fn resize(program: HostProcess, columns: Int, lines: Int) -> tui.Frame {
+fn resize(program: HostProcess, columns: Int, lines: Int) -> Text {
   drawn = program.terminal_output().size
   program.resize(columns, lines)
   scenarios.wait(100ms)
-  var pane = tui.Pane.new(columns, lines, 0)
-  _ = pane.push(program.terminal_output().bytes[drawn..])
-  pane.frame(0)
+  screen_after(program.terminal_output().bytes[drawn..], columns, lines).text()
 }
 
 test "a change outlasts a kill or a power cut 30 seconds later, paused or not" with scenarios {
@@ -76,7 +75,7 @@ test "the keys work while a slow disk takes the scarf" with scenarios {
 test "a scarf is put away before the program is suspended" with scenarios {
   on_machine(() => {
     program = sit_down("winter")
-    press(program, "...\x1a", "")
+    press(program, "...{ctrl_z}", "")
     expect row_in("winter.scarf") == 3
   })
 }
@@ -85,7 +84,7 @@ test "after Ctrl-Z, the screen comes back by itself and the knitting goes on" wi
   on_machine(() => {
     program = winter_at_row(45)
     before = screen(program)
-    press(program, "\x1a", "")
+    press(program, ctrl_z, "")
     expect screen(program).is_blank() and row_in("winter.scarf") == 45
 
     program.signal(:cont)
@@ -100,9 +99,9 @@ test "the screen is drawn afresh when the terminal is resized" with scenarios {
   on_machine(() => {
     program = winter_at_row(40)
     at_first = screen(program)
-    wide = resize(program, 120, 30).text()
+    wide = resize(program, 120, 30)
     expect wide.lines()[28].starts_with("Row 40, 35 wide, paused")
     expect wide.lines()[3].words().has(`\/`.repeat(35))
-    expect resize(program, 80, 24).text() == at_first
+    expect resize(program, 80, 24) == at_first
   })
 }

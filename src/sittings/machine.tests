@@ -1,17 +1,13 @@
 // Helps the tests in this folder to run the real main, as processes on a simulated machine.
 import unix { SignalKind }
-import extra/tui
 import server/scenarios { HostProcess, read_file_bytes, start_command }
+import ../cells { screen_after }
 import ../main
 import ../parcel { Parcel }
 
 pub fn on_machine(scene: fn()) { scenarios.run(main.main, autostart: false, scene: scene) }
 
-pub fn screen(program: HostProcess) -> Text {
-  var pane = tui.Pane.new(80, 24, 0)
-  _ = pane.push(program.terminal_output().bytes)
-  pane.frame(0).text()
-}
+pub fn screen(program: HostProcess) -> Text { screen_after(program.terminal_output()).text() }
 
 // Types the keys, after which the screen should show the text.
 pub fn press(program: HostProcess, keys: Str, expected: Str) {

@@ -1,5 +1,6 @@
 // The question that q asks, when the scarf has no name or couldn't be put away.
 import server/scenarios { write_file }
+import ../key_codes { ctrl_c, escape }
 import ./machine {
   bytes_of, disk_changes, file_names, knit, leave, on_machine, press, row_in, screen, set_room,
   sit_down, winter_at_row,
@@ -11,7 +12,7 @@ test "without a name, y puts the scarf away under a free one, and prints it" wit
     program = sit_down("")
     knit(program, 0, 12)
     press(program, "q", "Put the scarf away")
-    press(program, "\x1b", "q quit")
+    press(program, escape, "q quit")
     expect screen(program).contains("Row 12,")
     leave(program, "qy")
     expect program.stdout().contains("The scarf is in valley-2.scarf")
@@ -28,8 +29,8 @@ test "without a name, nothing is written unasked" with scenarios {
     scenarios.wait(60s)
     match each(0..4) {
       0 => leave(program, "qn")
-      1 => leave(program, "\x03", 130)
-      2 => leave(program, "q\x03", 130)
+      1 => leave(program, ctrl_c, 130)
+      2 => leave(program, "q{ctrl_c}", 130)
       else => program.signal(:term)
     }
 
@@ -76,7 +77,7 @@ test "after q has failed, Esc goes back, and n quits without another try" with s
     program = sit_down("winter")
     set_room(0)
     press(program, ".q", "Try again?")
-    press(program, "\x1b", "q quit")
+    press(program, escape, "q quit")
     press(program, ".", "Not put away")
     press(program, "q", "Try again?")
     set_room(1 << 20)
@@ -90,7 +91,7 @@ test "a scarf with no name isn't written after y has failed and been taken back"
     program = sit_down("")
     set_room(0)
     press(program, ".qy", "Try again?")
-    press(program, "\x1b", "q quit")
+    press(program, escape, "q quit")
     set_room(1 << 20)
     scenarios.wait(60s)
     expect screen(program).contains("Not put away") and file_names().is_empty()

@@ -1,5 +1,6 @@
 // Asking for a stretch more than once, on the screen and in the file that's saved.
 import server/scenarios { HostProcess }
+import ../key_codes { down, end, escape, up }
 import ./machine {
   bytes_of, disk_changes, file_names, knit, on_machine, press, screen, set_room, sit_down,
 }
@@ -12,7 +13,6 @@ fn cast_on_and_knit_60() -> HostProcess {
 
 // Picks these rows of a scarf that has 60. No count should be shown yet.
 fn pick(program: HostProcess, first: Int, last: Int) {
-  down = "\x1b[B"
   press(program, "s{down.repeat(60 - last)}m{down.repeat(last - first)}", "Rows {first} to {last} ")
   expect not screen(program).contains("in all")
 }
@@ -64,7 +64,6 @@ test "two rows are repeated just before the bind-off" with scenarios {
 
 test "the count stays when an end is moved or marked" with scenarios {
   on_machine(() => {
-    (down, end) = ("\x1b[B", "\x1b[F")
     program = cast_on_and_knit_60()
     press(program, "s>>>>{down}{down}m{end}", "Rows 1 to 58 (58 rows)")
     expect screen(program).contains("5 times, 290 rows in all")
@@ -115,12 +114,12 @@ test "Esc drops the count, which never touched a knitter's turn" with scenarios 
     before = disk_changes()
     pick(program, 55, 58)
     press(program, ">>", "3 times, 12 rows in all")
-    press(program, "\x1b", "Ada, 20 rows a turn")
+    press(program, escape, "Ada, 20 rows a turn")
     scenarios.wait(30s)
     expect disk_changes() == before and file_names() == ["winter.scarf"]
 
     pick(program, 55, 58)
-    press(program, "\x1b", "Ada, 20 rows a turn")
+    press(program, escape, "Ada, 20 rows a turn")
     press(program, ">", "Ada, 21 rows a turn")
   })
 }
@@ -141,7 +140,6 @@ test "the count stays after a save has failed" with scenarios {
 test "the panel says why a stretch can't be repeated, until an end is moved to where it can"
     with scenarios {
   on_machine(() => {
-    (up, down, end) = ("\x1b[A", "\x1b[B", "\x1b[F")
     program = sit_down("--seed 7")
     knit(program, 0, 7)
     press(program, "s>{end}", "2 times, 14 rows in all")

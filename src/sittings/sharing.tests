@@ -5,6 +5,7 @@ import sim
 import system
 import tasks
 import server/scenarios { HostProcess, write_file }
+import ../key_codes { ctrl_c, ctrl_z }
 import ./machine {
   bytes_of, each_stop, expect_refusal, file_names, knit, leave, on_machine, row_in, screen,
   sit_down, stop, winter_at_row,
@@ -28,7 +29,7 @@ fn listed_names() -> List<Text> { file_names().filter(name => not name.starts_wi
 
 // Ends the program in one of all the ways that put the scarf away, or has it do so and go on.
 fn ask_to_put_away(program: HostProcess) {
-  match each("q", "\x03", "\x1a", "timer", "stop") {
+  match each("q", ctrl_c, ctrl_z, "timer", "stop") {
     "timer" => scenarios.wait(19800ms)
     "stop" => stop(program, each_stop())
     key => program.type_text(key)

@@ -1,6 +1,7 @@
 // Signals, a closed terminal and Ctrl-C, on disks that work, are slow, hang or fail.
 import unix { SignalKind }
 import server/scenarios { DiskFault, HostProcess }
+import ../key_codes { ctrl_c, ctrl_z }
 import ./machine {
   each_stop, file_names, knit, leave, on_machine, row_in, set_room, sit_down, stop, winter_at_row,
 }
@@ -83,7 +84,7 @@ test "the same goes for one that's stopped while it's already waiting for the di
     program = winter_at_row(50)
     disk = each_disk()
     scenarios.set_disk_fault(disk, checks_next_run: false)
-    match each("timer", "q", "\x03", "\x1a", "s\r") {
+    match each("timer", "q", ctrl_c, ctrl_z, "s\r") {
       "timer" => scenarios.wait(20s)
       keys => program.type_text(keys)
     }
@@ -98,7 +99,7 @@ test "q and Ctrl-C wait for the disk for as long as it takes" with scenarios {
   on_machine(() => {
     program = winter_at_row(50)
     scenarios.set_disk_fault(:stalled("."))
-    (key, code) = each(("q", 0), ("\x03", 130))
+    (key, code) = each(("q", 0), (ctrl_c, 130))
     program.type_text(key)
     expect program.wait_for_exit(10m) is none
     scenarios.set_disk_fault(:ok)
@@ -111,7 +112,7 @@ test "it says so on standard error if the scarf can't be put away on the way out
     program = sit_down("winter")
     knit(program, 0, 5)
     set_room(0)
-    leave(program, "\x03", 130)
+    leave(program, ctrl_c, 130)
     expect program.stderr() == "scarf: Not put away: the disk is full\n"
     expect row_in("winter.scarf") == 0 and file_names() == ["winter.scarf"]
   })

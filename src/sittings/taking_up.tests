@@ -1,5 +1,6 @@
 // Casting a scarf on and taking it up again, and the names and files that are refused.
 import server/scenarios { write_file }
+import ../key_codes { ctrl_c, down, right, up }
 import ./machine {
   bytes_of, disk_changes, expect_refusal, file_names, held_in, knit, leave, on_machine, press,
   row_in, screen, set_room, sit_down,
@@ -42,7 +43,7 @@ test "a scarf that's put away three times gives the instructions of one that nev
     unbroken = sit_down("--seed 7")
     knit(unbroken, 0, 600)
     press(unbroken, "s]]\r", "Saved as scarf-1-600.txt")
-    leave(unbroken, "\x03", 130)
+    leave(unbroken, ctrl_c, 130)
 
     for (from, to) in [(0, 25), (25, 34), (34, 300), (300, 600)] {
       program = sit_down("winter --seed {if from == 0 { 7 } else { 99 }}", from)
@@ -58,11 +59,10 @@ test "a scarf that's put away three times gives the instructions of one that nev
 test "Ctrl-C in the editor keeps the habit as it was shown, and who's keeping the scarf"
     with scenarios {
   on_machine(() => {
-    (up, down, right) = ("\x1b[A", "\x1b[B", "\x1b[C")
     first = sit_down("winter")
     press(first, " {right}{right}l{up}{up}{up}\rk+\r{down}", "< pale >")
     press(first, right, "< deep >")
-    leave(first, "\x03", 130)
+    leave(first, ctrl_c, 130)
     before = bytes_of("winter.scarf")
     expect held_in("winter.scarf").circle.knitters[2].habits[0].move.shade is :deep
 
