@@ -13,7 +13,7 @@ def gives_up(calls, first_keys):
     with winter_at_row_50(delaying(calls, 130)) as sitting:
         sitting.type(first_keys)
         time.sleep(1)
-        sitting.program.terminate()
+        sitting.terminate()
         time.sleep(60)
         assert sitting.stderr() == "", sitting.stderr()
         wait_until(sitting.stderr, 60)

@@ -70,7 +70,7 @@ def leave(freeze, key, code):
 def close(freeze):
     with winter_at_row_50() as sitting:
         row = freeze(sitting)
-        os.close(sitting.keyboard)
+        sitting.close_terminal()
         sitting.expect_end_by(SIGHUP, 10)
         assert sitting.saved_row() == row and sitting.stderr() == ""
 
@@ -80,7 +80,7 @@ def stop_when_it_cant_be_put_away(freeze):
         os.remove(f"{sitting.folder}/winter.scarf")
         os.rmdir(sitting.folder)
         freeze(sitting)
-        sitting.program.send_signal(SIGTERM)
+        sitting.terminate()
         sitting.expect_end_by(SIGTERM, 20)
         assert sitting.stderr() == "scarf: Not put away: no such file or folder\n"
 

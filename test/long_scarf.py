@@ -1,42 +1,19 @@
 #!/usr/bin/env python3
 """Has the built program, $PROGRAM, knit a long scarf, save it and repeat it, and checks the counts."""
-import fcntl
 import os
-import pty
 import re
-import struct
-import subprocess
 import sys
-import termios
-import threading
+
+from sitting import Sitting
 
 rows = int(sys.argv[1]) if len(sys.argv) > 1 else 10_000
 
 
 def knit_and_save(picking_keys):
     """Knits row by row, picks a stretch with these keys, saves it and quits."""
-    keyboard, terminal = pty.openpty()
-    fcntl.ioctl(terminal, termios.TIOCSWINSZ, struct.pack("4H", 24, 80, 0, 0))
-    command = [os.environ["PROGRAM"], "--seed", "7"]
-    program = subprocess.Popen(command, stdin=terminal, stdout=terminal)
-    os.close(terminal)
-
-    screen = b""
-    while b"Ada" not in screen:
-        screen += os.read(keyboard, 4096)
-
-    def type_keys():
-        with open(keyboard, "wb", closefd=False) as keys:
-            keys.write(b"." * rows + b"s" + picking_keys + b"\rqn")
-
-    threading.Thread(target=type_keys, daemon=True).start()
-    try:
-        while os.read(keyboard, 65536):
-            pass
-    except OSError:
-        pass  # On Linux, this is how a read says that the program has closed the terminal.
-
-    assert program.wait() == 0
+    with Sitting() as sitting:
+        sitting.wait_for(rb"Ada", 20)
+        sitting.finish(b"." * rows + b"s" + picking_keys + b"\rqn")
 
 
 to_first_row = b"]" * (rows // 500 + 2)

@@ -44,7 +44,7 @@ sitting, saved_row = take_up("winter")
 assert first_row < saved_row <= row
 row = saved_row + 1
 sitting.knit_to(row)
-os.close(sitting.keyboard)
+sitting.close_terminal()
 assert sitting.program.wait(20) == -signal.SIGHUP
 
 sitting, saved_row = take_up("winter")

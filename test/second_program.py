@@ -1,14 +1,13 @@
 #!/usr/bin/env python3
 """Ends the built program, $PROGRAM, while a second one is asking for the same scarf."""
 import time
-from signal import SIGTERM
 
 from sitting import Sitting, check_all, delaying, skip_without_strace, winter_at_row_50
 
 
-def terminate(first):
-    first.program.send_signal(SIGTERM)
-    first.finish(b"", -SIGTERM)
+def end_by_signal(first):
+    signal = first.terminate()
+    first.finish(b"", -signal)
 
 
 def press_q(first):
@@ -29,4 +28,4 @@ def keeps_rows(end):
 
 
 skip_without_strace()
-check_all([(keeps_rows, terminate), (keeps_rows, press_q)])
+check_all([(keeps_rows, end_by_signal), (keeps_rows, press_q)])

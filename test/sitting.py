@@ -14,7 +14,7 @@ import threading
 import time
 import traceback
 from concurrent.futures import ThreadPoolExecutor
-from signal import SIGQUIT
+from signal import SIGHUP, SIGQUIT, SIGTERM
 
 
 class Sitting:
@@ -23,7 +23,7 @@ class Sitting:
     The terminal only takes output during the methods that read it.
     """
 
-    def __init__(self, name, lines=24, columns=80, folder=".", errors=None, under=[]):
+    def __init__(self, name=None, lines=24, columns=80, folder=".", errors=None, under=[]):
         self.folder, self.errors, self.is_traced = folder, errors, bool(under)
         self.keyboard, terminal = pty.openpty()
         self.device = os.ttyname(terminal)
@@ -31,7 +31,8 @@ class Sitting:
         self.program = subprocess.Popen(
             ["setsid", "--ctty", "env", "--default-signal"]
             + under
-            + [os.environ["PROGRAM"], name, "--seed", "7"],
+            + [os.environ["PROGRAM"], "--seed", "7"]
+            + ([name] if name else []),
             cwd=folder,
             stdin=terminal,
             stdout=terminal,
@@ -76,6 +77,16 @@ class Sitting:
         assert self.program.wait() == code, self.program.returncode
         return printed
 
+    def terminate(self):
+        """Returns the signal that the program should end by."""
+        self.program.send_signal(SIGTERM)
+        return SIGTERM
+
+    def close_terminal(self):
+        """Returns the signal that the program should end by."""
+        os.close(self.keyboard)
+        return SIGHUP
+
     def expect_end_by(self, signal, seconds):
         """Stet's runtime ends by sending itself the signal. Under strace, or for SIGQUIT, that isn't
         fatal at once, and on a busy machine another of its threads may take the signal first. It
@@ -99,7 +110,7 @@ class Sitting:
         shutil.copy(f"{self.folder}/winter.scarf", elsewhere)
         second, row = take_up("winter", folder=elsewhere)
         second.finish(b"q")
-        os.close(second.keyboard)
+        second.close_terminal()
         return row
 
 

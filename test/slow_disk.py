@@ -1,19 +1,8 @@
 #!/usr/bin/env python3
 """Stops the built program, $PROGRAM, on a disk that takes seconds for each sync."""
 import os
-from signal import SIGHUP, SIGTERM
 
-from sitting import check_all, delaying, skip_without_strace, winter_at_row_50
-
-
-def terminate(sitting):
-    sitting.program.send_signal(SIGTERM)
-    return SIGTERM
-
-
-def close(sitting):
-    os.close(sitting.keyboard)
-    return SIGHUP
+from sitting import Sitting, check_all, delaying, skip_without_strace, winter_at_row_50
 
 
 def keeps_rows(stop, seconds):
@@ -25,4 +14,5 @@ def keeps_rows(stop, seconds):
 
 
 skip_without_strace()
-check_all([(keeps_rows, stop, seconds) for stop in [terminate, close] for seconds in [3, 2]])
+stops = [Sitting.terminate, Sitting.close_terminal]
+check_all([(keeps_rows, stop, seconds) for stop in stops for seconds in [3, 2]])
