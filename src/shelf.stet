@@ -31,6 +31,8 @@ fn path_of(name: Str) -> Path {
   "./{file_name}"
 }
 
+fn Shelf.path(self, number: Size) -> Path { path_of(numbered(@stem, number)) }
+
 // Returns the scarf's name, without the extension, once it has a file.
 pub fn Shelf.name(self) -> Text? {
   if @held is none { none } else { numbered(@stem, @number) }
@@ -76,9 +78,12 @@ fn lock_if_unused(file: io.File, path: Path) {
 // Puts a new scarf away under just this name.
 pub fn cast_on(name: Str, packed: [u8]) -> Shelf {
   claim io.swap never called and io.rename never called
+  claim if succeeds { io.sync_parent returned _ }
 
+  path = path_of(name)
+  fresh = create(path, packed) else fail io.error(path, :exists)
   var shelf = Shelf.new(name)
-  if not shelf.put_at(1, packed, replaces: false) { fail io.error(path_of(name), :exists) }
+  shelf.adopt(1, fresh)
   shelf
 }
 
@@ -112,20 +117,22 @@ pub fn Shelf.put_away(edit self, packed: [u8]) {
     @held is some(held) and held.contents == packed and held.is_durable
   }
 
-  if @held is some(held) and held.is_at(path_of(numbered(@stem, @number))) {
+  if @held is some(held) and held.is_at(@path(@number)) {
     if held.is_durable and held.contents == packed { return }
 
     // It may be deleted meanwhile.
-    is_done = @put_at(@number, packed, replaces: true) catch io.Error { reason: :missing, .. } {
-      false
-    }
-
-    if is_done { return }
+    {
+      if take held.replace(@path(@number), packed) is some(fresh) { return @adopt(@number, fresh) }
+    } catch io.Error { reason: :missing, .. } {}
   }
 
   var number = @number
-  while io.exists(path_of(numbered(@stem, number)))
-      or not @put_at(number, packed, replaces: false) {
+  loop {
+    path = @path(number)
+    if not io.exists(path) and take create(path, packed) is some(fresh) {
+      return @adopt(number, fresh)
+    }
+
     number += 1
   }
 }
@@ -139,46 +146,63 @@ fn Held.is_at(self, path: Path) -> Bool {
   has_name(@file, path) and @file.size() == @contents.size and @file.read_all() == @contents
 }
 
-// Returns false if a file that isn't the scarf's own has the name, and leaves that file there.
-fn Shelf.put_at(edit self, number: Size, packed: [u8], replaces: Bool) -> Bool {
-  // Nothing is removed but a draft, or the scarf's own last version.
-  claim before io.remove(path, _) {
-    last Held.is_at(_, path) returned true
-      or io.stage(at: path) returned _ and not io.swap(path) called
+// Makes a new file for the scarf. Returns none if the name is taken, and leaves that file there.
+fn create(path: Path, packed: [u8]) -> Held? {
+  // Nothing is removed but the draft.
+  claim before io.remove(removed, _) { io.stage(at: removed) returned _ }
+  claim io.swap never called
+
+  // A draft gets the owner and permissions of the first path. Naming the draft itself, which
+  // doesn't exist yet, gives it the usual ones, even if another file has just arrived at `path`.
+  draft = draft_path()
+  io.stage(draft, packed, at: draft)
+  place_draft(draft, packed, () => move_if_free(draft, path))
+}
+
+// Writes a new version of this file. Returns none if another has taken its place, and leaves that
+// one there.
+fn Held.replace(self, path: Path, packed: [u8]) -> Held? {
+  // Nothing is removed but the draft, or the scarf's own last version.
+  claim before io.remove(removed, _) {
+    last Held.is_at(_, removed) returned true
+      or io.stage(at: removed) returned _ and not io.swap(removed) called
   }
 
-  claim if succeeds and result { io.sync_parent returned _ }
-
-  path = path_of(numbered(@stem, number))
-
   // A rename would go ahead even if the file was made read-only.
-  if replaces { _ = io.open_to_write(path, create: false) }
+  _ = io.open_to_write(path, create: false)
 
-  draft_name = ".scarf-{Random.below(1 << 62).hex(16)}~"
-  draft: Path = "./{draft_name}"
-  io.stage(if replaces { path } else { draft }, packed, at: draft)
+  // The new version keeps the old one's owner and permissions.
+  draft = draft_path()
+  io.stage(path, packed, at: draft)
+  place_draft(draft, packed, () => @give_way(draft, path))
+}
+
+// Makes a file that was just written the scarf's own. It stays so even if its name then can't be
+// made to last.
+fn Shelf.adopt(edit self, number: Size, take fresh: Held) {
+  claim if succeeds { io.sync_parent returned _ }
+
+  (@number, @held) = (number, fresh)
+  io.sync_parent(@path(number))
+  if edit @held is some(held) { held.is_durable = true }
+}
+
+fn draft_path() -> Path {
+  file_name = ".scarf-{Random.below(1 << 62).hex(16)}~"
+  "./{file_name}"
+}
+
+// Locks the draft, and has `move` give it its name. It's discarded if that fails or returns false.
+fn place_draft(draft: Path, packed: [u8], move: fn() -> Bool fails io.Error) -> Held? {
   fresh = lock_draft(draft, packed)
-  is_placed = {
-    if replaces and @held is some(held) {
-      held.give_way(draft, path)
-    } else {
-      move_if_free(draft, path)
-    }
-  } catch e {
+  is_placed = move() catch e {
     fresh.discard(draft)
     fail e
   }
 
-  if not is_placed {
-    fresh.discard(draft)
-    return false
-  }
-
-  // The file is the scarf's own from here on, even if its name then can't be made to last.
-  (@number, @held) = (number, fresh)
-  io.sync_parent(path)
-  if edit @held is some(held) { held.is_durable = true }
-  true
+  if is_placed { return fresh }
+  fresh.discard(draft)
+  none
 }
 
 fn lock_draft(draft: Path, packed: [u8]) -> Held {
