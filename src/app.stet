@@ -44,7 +44,7 @@ pub type App {
   // The knitter who's being tended, and the position in her list of habits.
   pub readonly seat: Seat = 0,
   pub readonly cursor: Size = 0,
-  // What became of the last attempt to save. The count tells a repeat from the one before it.
+  // What became of the last attempt to save. The count tells two like notices apart.
   pub readonly notice: Text = "",
   pub readonly notices_given: Size = 0,
   past: List<Memory> = [],

@@ -54,7 +54,8 @@ fn Cue.sees(self, below: [Loop], at: Int) -> Bool {
   }
 }
 
-// Repeats are counted from the middle, so that a pattern stays centered as the scarf widens.
+// "Every 4th stitch" and the like are counted from the middle, so that a pattern stays centered as
+// the scarf widens.
 fn Place.includes(self, at: Size, takes: Size, width: Size) -> Bool {
   from_middle = at - width / 2
   match self {

@@ -1,5 +1,5 @@
 // Writes a stretch of the scarf as plain row-by-row instructions.
-import ./pattern { Line, Repeat, Side, lines_for }
+import ./pattern { Line, Side, StitchRun, lines_for }
 import ./scarf { Scarf }
 import ./stitch { Kind }
 import ./stretch { Times }
@@ -55,27 +55,27 @@ table terms(kind: Kind, side: Side) -> List<Term> {
   :cross_pair  | :back  => [:rcp]
 }
 
-fn write_repeat(repeat: Repeat, side: Side) -> Text {
-  once = terms(repeat.stitch.kind, side).map(term => term.short).join(", ")
-  if repeat.stitch.kind is :knit | :purl { return "{once}{repeat.times}" }
+fn write_run(run: StitchRun, side: Side) -> Text {
+  once = terms(run.stitch.kind, side).map(term => term.short).join(", ")
+  if run.stitch.kind is :knit | :purl { return "{once}{run.length}" }
 
-  if repeat.times == 1 { once } else { "({once}) {repeat.times} times" }
+  if run.length == 1 { once } else { "({once}) {run.length} times" }
 }
 
 fn write_line(number: Int, line: Line) -> Text {
-  colors = line.repeats.chunks_by(repeat => repeat.stitch.dye).map(repeats => {
-    steps = repeats.map(repeat => write_repeat(repeat, line.side)).join(", ")
-    "in {repeats[0].stitch.dye.name}, {steps}"
+  colors = line.runs.chunks_by(run => run.stitch.dye).map(runs => {
+    steps = runs.map(run => write_run(run, line.side)).join(", ")
+    "in {runs[0].stitch.dye.name}, {steps}"
   })
 
   side = if line.side is :front { "RS" } else { "WS" }
   "Row {number} ({side}): {colors.join("; ")}. [uses {line.uses}, leaves {line.leaves}]"
 }
 
-fn has_dye(line: Line, dye: Dye) -> Bool { line.repeats.any(repeat => repeat.stitch.dye == dye) }
+fn has_dye(line: Line, dye: Dye) -> Bool { line.runs.any(run => run.stitch.dye == dye) }
 
 fn has_term(line: Line, term: Term) -> Bool {
-  line.repeats.any(repeat => terms(repeat.stitch.kind, line.side).has(term))
+  line.runs.any(run => terms(run.stitch.kind, line.side).has(term))
 }
 
 // The instructions stand alone, so they count their rows from 1, wherever the stretch starts.

@@ -7,51 +7,52 @@ import ./stretch { Stretch, can_be_knitted }
 // back, one works the other way, as the front sees it.
 pub type Side = front | back
 
-pub data Repeat { stitch: Stitch, times: Int }
+// Like stitches that are worked one after another.
+pub data StitchRun { stitch: Stitch, length: Int }
 
-pub data Line { side: Side, repeats: List<Repeat>, uses: Int, leaves: Int }
+pub data Line { side: Side, runs: List<StitchRun>, uses: Int, leaves: Int }
 
-// The stitches that these repeats ask for, one by one.
-spec fn spelled_out(repeats: [Repeat]) -> [Stitch] {
-  last = repeats.last() else return []
-  spelled_out(repeats[..repeats.size - 1]) + copies(last.stitch, last.times)
+// The stitches that these runs ask for, one by one.
+spec fn spelled_out(runs: [StitchRun]) -> [Stitch] {
+  last = runs.last() else return []
+  spelled_out(runs[..runs.size - 1]) + copies(last.stitch, last.length)
 }
 
-spec fn copies(stitch: Stitch, times: Int) -> [Stitch] {
-  if times <= 0 { [] } else { copies(stitch, times - 1) + [stitch] }
+spec fn copies(stitch: Stitch, length: Int) -> [Stitch] {
+  if length <= 0 { [] } else { copies(stitch, length - 1) + [stitch] }
 }
 
-fn gather_repeats(stitches: [Stitch]) -> List<Repeat> {
+fn gather_runs(stitches: [Stitch]) -> List<StitchRun> {
   claim spelled_out(result) == stitches
 
-  var repeats = List<Repeat>()
+  var runs = List<StitchRun>()
   for at, stitch in stitches {
-    invariant every repeat in repeats { 1 <= repeat.times <= at }
+    invariant every run in runs { 1 <= run.length <= at }
 
-    if repeats.last() is some(last) and last.stitch == stitch {
-      repeats[repeats.size - 1].times += 1
+    if runs.last() is some(last) and last.stitch == stitch {
+      runs[runs.size - 1].length += 1
     } else {
-      repeats.push(Repeat { stitch, times: 1 })
+      runs.push(StitchRun { stitch, length: 1 })
     }
   }
 
-  repeats
+  runs
 }
 
 // The line asks for just this row's stitches, and gives its counts.
 spec fn describes(line: Line, row: [Stitch]) -> Bool {
   line.uses == taken_by(row)
     and line.leaves == left_by(row)
-    and spelled_out(line.repeats) == if line.side is :front { row.reversed() } else { row }
+    and spelled_out(line.runs) == if line.side is :front { row.reversed() } else { row }
 }
 
 fn line_for(row: [Stitch], side: Side) -> Line {
   claim describes(result, row) and result.side == side
 
-  repeats = if side is :front { gather_repeats(row.reversed()) } else { gather_repeats(row) }
+  runs = if side is :front { gather_runs(row.reversed()) } else { gather_runs(row) }
   uses = row.sum(stitch => stitch.kind.takes)
   leaves = row.sum(stitch => stitch.kind.leaves)
-  Line { side, repeats, uses, leaves }
+  Line { side, runs, uses, leaves }
 }
 
 // Returns a line for each of the rows from `first` to `last`, starting on the front.
@@ -83,15 +84,15 @@ pub proof fn repeats_follow_on(scarf: Scarf, picked: Stretch, done: Size) {
   claim (lines[done % lines.size].side is :front) == (done % 2 == 0)
 }
 
-test "a row on the front is worked from right to left, with repeats gathered" {
+test "a row on the front is worked from right to left, with like stitches gathered into runs" {
   red = Stitch { kind: :knit, dye: :red }
   gold = Stitch { kind: :make_two, dye: :gold }
   expect line_for([red, red, gold], :front) == Line {
     side: :front,
-    repeats: [Repeat { stitch: gold, times: 1 }, Repeat { stitch: red, times: 2 }],
+    runs: [StitchRun { stitch: gold, length: 1 }, StitchRun { stitch: red, length: 2 }],
     uses: 3,
     leaves: 4,
   }
 
-  expect line_for([red, red, gold], :back).repeats[0] == Repeat { stitch: red, times: 2 }
+  expect line_for([red, red, gold], :back).runs[0] == StitchRun { stitch: red, length: 2 }
 }
