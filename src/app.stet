@@ -5,20 +5,13 @@ import ./circle { Circle, Knitter, Seat, Turn, circle_size }
 import ./editor { Field, Step }
 import ./habit { Habit, Move, follows_habits }
 import ./lesson { Lesson }
+import ./pace { Pace }
 import ./parcel { Parcel }
 import ./saving
 import ./stretch { RowNumber, Stretch, Times }
 import ./valley { SheepId }
 import ./village
 import ./yarn { Ball }
-
-pub table Pace | row_time: Duration {
-  dozy         | 1200ms
-  gentle       | 600ms
-  steady       | 300ms
-  brisk        | 120ms
-  frantic      | 40ms
-}
 
 pub type Mode = tending | editing(Field) | learning(Lesson) | picking(Stretch) | reading_help
 

@@ -132,12 +132,3 @@ fn show_valley(circle: Circle) {
     scenery.draw_valley(edit frame, circle.valley, circle.scarf.rows.size)
   })
 }
-
-// Says where the latest ball of yarn came from.
-pub fn news(circle: Circle) -> Text {
-  latest = circle.news else return "The sheep are grazing."
-  delivery = latest.delivery
-  sheep = circle.valley.flock[delivery.sheep].name
-  knitter = circle.knitters[latest.seat].name
-  "{sheep} ate {delivery.fresh.plant}: {knitter}'s {delivery.spent.name} is now {delivery.fresh.name}."
-}

@@ -3,8 +3,8 @@
 // A file is a heading, the parcel in Stet's own format, and a checksum of both.
 import bytes { Bytes }
 import crc
-import ./app { Pace }
 import ./circle { Circle, Seat }
+import ./pace { Pace }
 
 pub data Parcel { circle: Circle, pace: Pace, is_kept: Bool, seat: Seat, cursor: Size }
 

@@ -3,6 +3,7 @@ import colors { ColorSupport }
 import extra/term_ui as ui
 import extra/tui { Run, Style }
 import ./app { App, Mode }
+import ./circle { Circle }
 import ./fabric
 import ./help
 import ./leaving
@@ -106,8 +107,17 @@ fn show_status(edit app: App) {
   pace = if app.is_knitting() { app.pace.name } else { "paused" }
   ui.row(gap: 2, () => {
     ui.label("Row {scarf.newest()}, {scarf.on_needle().size} wide, {pace}", width: :fit)
-    ui.label(panel.news(app.circle), style: Style { dim: true }, align: :right, width: :fill)
+    ui.label(news(app.circle), style: Style { dim: true }, align: :right, width: :fill)
   })
+}
+
+// Says where the latest ball of yarn came from.
+fn news(circle: Circle) -> Text {
+  latest = circle.news else return "The sheep are grazing."
+  delivery = latest.delivery
+  sheep = circle.valley.flock[delivery.sheep].name
+  knitter = circle.knitters[latest.seat].name
+  "{sheep} ate {delivery.fresh.plant}: {knitter}'s {delivery.spent.name} is now {delivery.fresh.name}."
 }
 
 // If a try succeeds meanwhile, the question stays, since an answer may be on its way.
