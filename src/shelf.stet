@@ -117,6 +117,10 @@ pub fn Shelf.put_away(edit self, packed: [u8]) {
     @held is some(held) and held.contents == packed and held.is_durable
   }
 
+  // A file that has been given the name is always adopted, which syncs that name.
+  claim after create returned some(_) { Shelf.adopt called }
+  claim after Held.replace returned some(_) { Shelf.adopt called }
+
   if @held is some(held) and held.is_at(@path(@number)) {
     if held.is_durable and held.contents == packed { return }
 
