@@ -60,6 +60,8 @@ pub fn expect_refusal(name: Str, reason: Str) {
 
 pub fn bytes_of(file: Str) -> List<u8> { read_file_bytes(file) else panic("there's no {file}") }
 
+pub fn text_of(file: Str) -> Text { bytes_of(file).into_text() else panic("{file} isn't text") }
+
 pub fn held_in(file: Str) -> Parcel { parcel.unpack(bytes_of(file)) }
 
 pub fn row_in(file: Str) -> Int { held_in(file).circle.scarf.newest() }

@@ -2,7 +2,7 @@
 import server/scenarios { HostProcess }
 import ../key_codes { down, end, escape, up }
 import ./machine {
-  bytes_of, disk_changes, file_names, knit, on_machine, press, screen, set_room, sit_down,
+  disk_changes, file_names, knit, on_machine, press, screen, set_room, sit_down, text_of,
 }
 
 fn cast_on_and_knit_60() -> HostProcess {
@@ -23,8 +23,6 @@ fn panel_words(program: HostProcess) -> Text {
   inside = shown.lines().map(line => line.cut_text("│").1 else "").join(" ")
   inside.replace("│", " ").words().list().join(" ")
 }
-
-fn text_of(file: Str) -> Text { bytes_of(file).into_text() else panic("{file} isn't text") }
 
 test "a count shows in the panel, the first line, the repeat line and the name" with scenarios {
   on_machine(() => {
