@@ -17,39 +17,41 @@ None.
 11. A row's instructions make the same fabric from either side.
 
 ## Other rules
+These are the ones that neither SPEC.md nor README.md gives.
+
+### Knitting
+- Each knitter works whole rows. She holds a deep yarn and a pale one, and a habit says which to use. The plain knit that she makes when no habit matches is in her deep yarn.
 - A habit doesn't match if its stitch needs more of the row below than is left, or would put more than 40 stitches on the needle, counting those still to be worked. The next habit is tried.
-- If no habit matches, the knitter makes a plain knit stitch in her deep yarn.
-- Each knitter works whole rows.
-- Every row is kept, so memory and the scarf's file grow for as long as it's knitted.
 - Habits read the row below from left to right as it's shown, on every row. "Above" is the next stitch to be worked, "after" is the one on its left, and "before" the one on its right. Past an edge, only "anything" matches.
 - A stitch that takes several loops is matched at the leftmost, and no habit is tried above the others. So a cross can step over the middle, and a habit for the middle then misses that row.
-- A habit can also ask for a place in the row, a row of the knitter's turn, or a width. Narrow is under 24 stitches, and wide is over 30. "Every 4th stitch" and the like are counted from the middle.
-- Each knitter holds a deep yarn and a pale one, and a habit says which to use.
-- When a ball runs out, the woolliest sheep with another color of that shade is shorn. It always has some wool, so nobody waits. What was left of the old ball is dropped.
-- Editing a habit or teaching a lesson hands that knitter the scarf, and starts her turn afresh. Esc in the editor doesn't give it back, and undo doesn't unravel what she has knitted.
-- Being asked to keep the scarf is personal. It ends when the scarf is handed to another knitter.
+- A habit can also ask for a place in the row, or a width. Narrow is under 24 stitches, and wide is over 30. "Every 4th stitch" and the like are counted from the middle.
+- A sheep always has some wool, so nobody waits for a new ball. What was left of the old one is dropped.
+- Every row is kept, so memory and the scarf's file grow for as long as it's knitted.
+
+### Tending
+- Editing a habit or teaching a lesson hands that knitter the scarf and starts her turn afresh. If another was keeping it, that's over. Esc in the editor doesn't give it back, and undo doesn't unravel what she has knitted.
 - A new habit goes before the selected one.
 - A row number that's too long for the margin shows just its end, as in `…0010`. The panel and the status line give it in full.
-- The knitters wait while a stretch is being picked.
-- Instructions are for knitting flat. They number their rows from 1 and start on the right side, wherever the stretch starts.
-- While a stretch is being picked, > and < set how many times it's to be knitted, from 1 to 99. The count is 1 after each s, and outlasts moving or marking an end, and a failed save. It changes nothing about the scarf or its knitters.
-- A count above 1 is in the panel, the instructions' first line, a line before the bind-off and the file's name. A count of 1 is in none of them. The rows in all are written with commas, as in "1,584 rows in all".
-- A stretch that can't be repeated can still be given a count, since an end may be moved next. The panel says what's wrong with it, and Enter says "Not saved". If both its widths and its number of rows are wrong, the widths are named.
+
+### Instructions
+- Instructions number their rows from 1 and start on the right side, wherever the stretch starts. The rows in all are written with commas, as in "1,584 rows in all".
+- A stretch that can't be repeated can still be given a count. If both its widths and its number of rows are wrong, the widths are named.
 - What came of a save is shown for 8 seconds. After a failure the stretch is still picked, so it can be tried again.
-- If the name for instructions is taken, the new file gets a number, as in `scarf-1-3.2.txt`.
-- A file is written under a hidden name, and gets its own only when it's whole. On a few shared folders that could replace one that another program writes at the same instant. That's accepted, in spite of rule 7.
-- If the program is killed while it writes, gives up on the disk, or is stopped while it saves instructions, a hidden file that ends in `~` may be left. It can be deleted.
+
+### Files
+- A file is written under a hidden name that ends in `~`, and gets its own only when it's whole. The hidden one may be left if the program is killed while it writes, gives up on the disk, or is stopped while it saves instructions. It can be deleted.
+- On a few shared folders, any file that the program writes could replace one that another writes at the same instant. That's accepted, in spite of rule 7.
+- `.scarf` is an empty name. A link, a folder or a pipe isn't a scarf. A scarf can't be opened on a disk that has no locks.
 - A named scarf is put away every 20 seconds if it has changed, and before Ctrl-Z suspends the program. A file that was deleted or changed is noticed at those times and on quitting, even if the scarf hasn't changed.
 - Pausing, the page that's open, the stretch that's picked and its count aren't part of a scarf, and changing them writes nothing.
-- A file that's replaced by an exact copy of itself counts as replaced. One that's only touched doesn't.
-- `.scarf` is an empty name. A link, a folder or a pipe isn't a scarf. A scarf can't be opened on a disk that has no locks.
-- A scarf whose file has been deleted or replaced no longer holds that name, so a second program may cast on or take up another scarf there.
-- If the disk fails only at the very last step, the screen says "Not put away" although the file has the newer scarf, since a power cut could still bring back the older.
-- A scarf with no name is lost without a word when the terminal closes, or the program is told to stop.
-- If y fails for a scarf with no name, Esc takes the request back, and nothing tries again. The scarf still has no name, and "Not put away" stays on the screen until q and y succeed.
+- A file that's touched or given another mode is still the scarf's, and keeps its mode. One that's replaced, even by an exact copy of itself, isn't. Once its file is replaced or deleted, a scarf no longer holds that name, so a second program may cast on or take up another there.
 - The next free name adds a number to the name as it was typed, so `winter-2` goes to winter-2-2.scarf. A scarf that was opened as `winter` goes to winter-2.scarf, and from there to winter-3.scarf.
 - A read-only scarf opens, and says "Not put away" after a change. It doesn't go on under another name. It isn't refused if another program has it open, since that can't be told without writing.
-- q asks in the help too, and Esc goes back there. If a try succeeds while the question is open, the question stays.
+- If the disk fails only at the very last step, the screen says "Not put away" although the file has the newer scarf, since a power cut could still bring back the older.
+
+### Leaving
+- q asks in the help too, and Esc goes back there. If a try succeeds while the question is open, the question stays, and asks only whether to quit.
+- If y fails for a scarf with no name, Esc takes the request back, and nothing tries again. The scarf still has no name, and "Not put away" stays on the screen until q and y succeed.
+- n exits with 0, and Ctrl-C with 130, even if the scarf wasn't put away. If the last try failed, both say so on standard error.
 - On the way out, the screen stays up until the scarf has been put away. Once the program has been told to stop, more signals don't hurry the disk.
 - A terminal that falls half a second behind misses frames, and is drawn afresh when it catches up. If it's still frozen when a signal ends the program, it's left on the scarf's screen.
-- n exits with 0, and Ctrl-C with 130, even if the scarf wasn't put away. If the last try failed, both say so on standard error.
